@@ -1,0 +1,3 @@
+# The Keeper Remembers
+
+A handball game for the terminal. SPEC.md describes it.
