@@ -1,0 +1,96 @@
+// One attempt, from the first step until the ball is thrown or the whistle blows. Times count from
+// the start of the program.
+import ./aim { Adjustment, Aim }
+import ./approach { Approach, max_steps }
+import ./goal { Direction, Side }
+import ./rhythm { Timing }
+
+// `wait` only lets time pass.
+pub type Move = step(Side) | jump | fake(Direction) | adjust(Adjustment) | shoot | wait
+
+pub type Foul = fourth_step | landed
+
+pub type End = thrown | cancelled(Foul)
+
+pub data Jump { takes_off: Duration, lands: Duration }
+
+pub type Attempt {
+  pub readonly approach: Approach = Approach {},
+  pub readonly aim: Aim = Aim {},
+  // One for each step after the first, and one for the jump.
+  pub readonly timings: List<Timing> = [],
+  pub readonly last_step_at: Duration = 0s,
+  pub readonly jump: Jump? = none,
+}
+
+pub fn Attempt.new() -> Attempt { Attempt {} }
+
+// Returns how the attempt ended, if this move ended it. A move that doesn't suit the moment, such
+// as a fake on the ground, does nothing.
+pub fn Attempt.play(edit self, move: Move, now: Duration) -> End? {
+  claim (result == :cancelled(:fourth_step)) == (old self).is_fourth_step(move)
+  claim (result == :cancelled(:landed)) == (old self).has_landed(now)
+  claim (result == :thrown) == (move is :shoot and (old self).is_in_air(now))
+
+  // Every step on the ground is counted, so the fourth can't be missed.
+  claim @approach.steps == match move {
+    :step(side) if old @jump is none and result is none => old @approach.steps + [side]
+    else => old @approach.steps
+  }
+
+  // Nothing puts off the landing.
+  claim if old @jump is not none { @jump == old @jump }
+
+  // Aiming and spinning change nothing that the keeper can see, and nor does the throw.
+  claim if move is :adjust(_) | :shoot { @approach == old @approach }
+
+  match @jump {
+    none => @play_on_ground(move, now)
+    // This doesn't rely on a timer, so a key that comes too late can't get in ahead of the landing.
+    some(jump) if now >= jump.lands => :cancelled(:landed)
+    some(_) => @play_in_air(move)
+  }
+}
+
+fn Attempt.play_on_ground(edit self, move: Move, now: Duration) -> End? {
+  match move {
+    :step(_) if @approach.steps.size == max_steps => return :cancelled(:fourth_step)
+    :step(side) => {
+      if @has_started() { @timings.push(rhythm.judge(now - @last_step_at)) }
+      @approach.steps.push(side)
+      @last_step_at = now
+    }
+    :jump if @has_started() => {
+      @timings.push(rhythm.judge(now - @last_step_at))
+      @jump = Jump { takes_off: now, lands: now + rhythm.hang_time(@timings) }
+    }
+    :jump | :fake(_) | :adjust(_) | :shoot | :wait => {}
+  }
+
+  none
+}
+
+fn Attempt.play_in_air(edit self, move: Move) -> End? {
+  match move {
+    :shoot => return :thrown
+    :fake(direction) => if @approach.fake is none { @approach.fake = direction }
+    :adjust(adjustment) => @aim.adjust(adjustment)
+    :step(_) | :jump | :wait => {}
+  }
+
+  none
+}
+
+pub fn Attempt.has_started(self) -> Bool { not @approach.steps.is_empty() }
+
+pub spec fn Attempt.is_fourth_step(self, move: Move) -> Bool {
+  move is :step(_) and @jump is none and @approach.steps.size == 3
+}
+
+pub spec fn Attempt.is_in_air(self, now: Duration) -> Bool {
+  @jump is some(jump) and now < jump.lands
+}
+
+pub spec fn Attempt.has_landed(self, now: Duration) -> Bool {
+  @jump is some(jump) and now >= jump.lands
+}

@@ -1,0 +1,58 @@
+// Returns the attempt after that many straight steps, of which the first is at 0s.
+fn after_steps(count: Int, gap: Duration = 500ms) -> Attempt {
+  var attempt = Attempt.new()
+  for step in 0..count { expect attempt.play(:step(:middle), gap * step) is none }
+  attempt
+}
+
+// Takes off at 1500ms, and lands at 3750ms.
+fn after_perfect_jump() -> Attempt {
+  var attempt = after_steps(3)
+  expect attempt.play(:jump, 1500ms) is none
+  attempt
+}
+
+test "a fourth step cancels the attempt, whenever it comes" {
+  var attempt = after_steps(3)
+  expect attempt.play(:step(each(Side.all)), each(1s, 1500ms, 1h)) == :cancelled(:fourth_step)
+}
+
+test "a run on the beat hangs longer than a hurried one" {
+  expect after_perfect_jump().jump == Jump { takes_off: 1500ms, lands: 3750ms }
+
+  var hurried = after_steps(3, gap: 100ms)
+  _ = hurried.play(:jump, 300ms)
+  expect hurried.jump == Jump { takes_off: 300ms, lands: 1200ms }
+}
+
+test "a jump needs one step, and gets less lift without three" {
+  var attempt = Attempt.new()
+  expect attempt.play(:jump, 0s) is none and attempt.jump is none
+
+  _ = attempt.play(:step(:left), 1s)
+  _ = attempt.play(:jump, 1500ms)
+  expect attempt.jump == Jump { takes_off: 1500ms, lands: 2850ms }
+}
+
+test "a shot counts until the moment of landing" {
+  var attempt = after_perfect_jump()
+  expect attempt.play(:shoot, 3749ms) == :thrown
+}
+
+test "any move from the moment of landing finds the attempt cancelled" (move: Move) {
+  var attempt = after_perfect_jump()
+  expect attempt.play(move, each(3750ms, 1h)) == :cancelled(:landed)
+}
+
+test "nobody fakes, aims or shoots on the ground" {
+  var attempt = after_steps(2)
+  expect attempt.play(each(Move.fake(:left), :adjust(:lower), :shoot, :wait), 1s) is none
+  expect attempt == after_steps(2)
+}
+
+test "a jump has one fake, which can't be taken back" {
+  var attempt = after_perfect_jump()
+  _ = attempt.play(:fake(:left), 2s)
+  _ = attempt.play(:fake(:right), 2s)
+  expect attempt.approach.fake == :left
+}
