@@ -1,0 +1,100 @@
+// What the keeper looks for, and how he counts it.
+import ./approach { Approach, Steps }
+import ./goal { Direction, Side, Zone }
+
+// All that the keeper has to go on as a shot is thrown. `previous` is where the last shot on target
+// went.
+pub data Situation { approach: Approach, previous: Zone? }
+
+// An earlier shot on target.
+pub data Sighting { situation: Situation, ending: Zone }
+
+// Something about a situation that may give its ending away.
+pub type Cue =
+  | anything
+  | fake(Direction?)
+  | last_step(Side)
+  | run(Steps)
+  | run_and_fake(Approach)
+  | previous(Zone)
+
+pub data Habit { cue: Cue, ending: Zone }
+
+// The cue came up in `seen` sightings, and `hits` of those had the habit's ending.
+pub data Evidence { habit: Habit, hits: Size, seen: Size }
+
+pub fn Situation.shows(self, cue: Cue) -> Bool {
+  match cue {
+    :anything => true
+    :fake(direction) => @approach.fake == direction
+    :last_step(side) => @approach.steps.last() == side
+    :run(steps) => @approach.steps == steps
+    :run_and_fake(whole) => @approach == whole
+    :previous(zone) => @previous == zone
+  }
+}
+
+// Lists the cues that this situation shows. The plainer ones come first, and so win ties.
+pub fn Situation.cues(self) -> List<Cue> {
+  claim every cue in result { @shows(cue) }
+
+  var cues: List<Cue> = [:anything, :fake(@approach.fake)]
+  if @approach.steps.last() is some(side) { cues.push(:last_step(side)) }
+  cues.push(:run(@approach.steps))
+  cues.push(:run_and_fake(@approach))
+  if @previous is some(zone) { cues.push(:previous(zone)) }
+  cues
+}
+
+// Returns the ending that has most often followed this cue, or none if the cue is new. Of endings
+// that are tied, it's the latest.
+pub fn usual_ending(sightings: [Sighting], cue: Cue) -> Evidence? {
+  claim (result is none) == sightings.all(sighting => not sighting.situation.shows(cue))
+  claim if result is some(evidence) { evidence.habit.cue == cue and evidence.is_true_of(sightings) }
+
+  var best: Evidence? = none
+  for at, sighting in sightings {
+    invariant every earlier in sightings[..at] {
+      if earlier.situation.shows(cue) {
+        best is some(leader) and times_followed(sightings, cue, earlier.ending) <= leader.hits
+      }
+    }
+
+    if not sighting.situation.shows(cue) { continue }
+    evidence = count(sightings, Habit { cue: copy cue, ending: sighting.ending })
+    if best is some(leader) and leader.hits > evidence.hits { continue }
+    best = evidence
+  }
+
+  best
+}
+
+fn count(sightings: [Sighting], habit: Habit) -> Evidence {
+  Evidence {
+    habit,
+    hits: sightings.count(past => past.situation.shows(habit.cue) and past.ending == habit.ending),
+    seen: sightings.count(past => past.situation.shows(habit.cue)),
+  }
+}
+
+// Compares hits / (seen + 2). The 2 stands for doubt, so that three out of four beats one out of
+// one.
+pub fn Evidence.is_stronger_than(self, other: Evidence) -> Bool {
+  @hits * (other.seen + 2) > other.hits * (@seen + 2)
+}
+
+// The counts are right, and no other ending has followed the cue more often.
+pub spec fn Evidence.is_true_of(self, sightings: [Sighting]) -> Bool {
+  @seen == sightings.count(sighting => sighting.situation.shows(@habit.cue))
+    and @hits == times_followed(sightings, @habit.cue, @habit.ending)
+    and @hits >= 1
+    and every other in sightings {
+      if other.situation.shows(@habit.cue) {
+        times_followed(sightings, @habit.cue, other.ending) <= @hits
+      }
+    }
+}
+
+spec fn times_followed(sightings: [Sighting], cue: Cue, ending: Zone) -> Int {
+  sightings.count(sighting => sighting.situation.shows(cue) and sighting.ending == ending)
+}

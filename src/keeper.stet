@@ -1,0 +1,73 @@
+// The goalkeeper. He's never given an Aim, only an Approach and the endings of earlier shots.
+import ./approach { Approach }
+import ./goal { Zone }
+import ./habit { Evidence, Sighting, Situation }
+
+pub const memory_size = 8
+
+// His latest sightings, oldest first.
+pub type Keeper { pub readonly memory: List<Sighting> = [] }
+  claim @memory.size <= memory_size
+
+// `evidence` is none if he had nothing to count, and guessed.
+pub data Dive { zone: Zone, evidence: Evidence?, is_off_balance: Bool }
+
+pub fn Keeper.new() -> Keeper { Keeper {} }
+
+pub fn Keeper.situation(self, approach: Approach) -> Situation {
+  Situation { approach, previous: @memory.last()?.ending }
+}
+
+pub fn Keeper.remember(edit self, approach: Approach, ending: Zone) {
+  // He adds this shot, and forgets only what's older than the last eight.
+  spec sighting = Sighting { situation: (old self).situation(approach), ending }
+  claim @memory == (old @memory).last_items(7) + [sighting]
+
+  latest = Sighting { situation: @situation(approach), ending }
+  if @memory.size == memory_size { _ = @memory.remove(0) }
+  @memory.push(latest)
+}
+
+pub fn Keeper.choose_dive(self, approach: Approach) -> Dive {
+  // He only guesses while he has nothing to count.
+  claim (result.evidence is none) == @memory.is_empty()
+  claim if result.evidence is some(evidence) {
+    result.zone == evidence.habit.ending
+      and @situation(approach).shows(evidence.habit.cue)
+      and evidence.is_true_of(@memory)
+  }
+
+  evidence = @strongest_evidence(@situation(approach))
+  zone = evidence?.habit.ending else guess(approach)
+  Dive { zone, evidence, is_off_balance: approach.fake is not none }
+}
+
+fn Keeper.strongest_evidence(self, situation: Situation) -> Evidence? {
+  var best: Evidence? = none
+  for cue in situation.cues() {
+    evidence = habit.usual_ending(@memory, cue) else continue
+    if best is some(leader) and not evidence.is_stronger_than(leader) { continue }
+    best = evidence
+  }
+
+  best
+}
+
+// With nothing to count he buys the fake, or else follows the last step.
+fn guess(approach: Approach) -> Zone {
+  Zone { side: approach.fake?.side else approach.steps.last() else :middle, height: :high }
+}
+
+// He always stops a ball in the zone that he dives for. He also reaches the one above or below
+// unless the ball is spinning, and those to each side unless a fake has him off balance.
+pub fn Dive.stops(self, ending: Zone, has_spin: Bool) -> Bool {
+  // No trick beats a keeper who has read the shot, and he never covers both posts from one of them.
+  claim if ending == @zone { result }
+  claim if ending.side.offset * @zone.side.offset < 0 { not result }
+
+  match (ending.side.offset - @zone.side.offset).abs() {
+    0 => ending.height == @zone.height or not has_spin
+    1 => ending.height == @zone.height and not @is_off_balance
+    else => false
+  }
+}
