@@ -1,0 +1,90 @@
+// A game of twenty attempts against one keeper.
+import ./aim { Aim }
+import ./approach { Approach }
+import ./attempt { Attempt, End, Foul, Move }
+import ./keeper { Dive, Keeper }
+
+pub const attempts_per_game = 20
+
+pub data Shot { aim: Aim, dive: Dive }
+
+pub type Outcome = thrown(Shot) | cancelled(Foul)
+
+// An attempt that's over.
+pub data Record { approach: Approach, outcome: Outcome }
+
+pub type Verdict = goal | saved | wide
+
+pub type Game {
+  pub readonly records: List<Record> = [],
+  pub readonly keeper: Keeper = Keeper.new(),
+  pub readonly current: Attempt = Attempt.new(),
+}
+  claim @records.size <= attempts_per_game
+
+pub fn Game.new() -> Game { Game {} }
+
+pub fn Game.is_over(self) -> Bool { @records.size == attempts_per_game }
+
+pub fn Game.goals(self) -> Size { @records.count(record => record.is_goal()) }
+
+// Returns the attempt's record, if this move ended it.
+pub fn Game.play(edit self, move: Move, now: Duration) -> Record? {
+  spec before = old @current
+  spec is_on = (old @records).size < 20
+
+  // An attempt that ends is counted once, earlier ones never change, and the next starts afresh.
+  claim @records == if result is some(record) { old @records + [record] } else { old @records }
+  claim if result is not none { @current == Attempt.new() }
+
+  // These are the only ways for it to end, and each always ends it.
+  claim (result?.outcome == :cancelled(:fourth_step)) == (is_on and before.is_fourth_step(move))
+  claim (result?.outcome == :cancelled(:landed)) == (is_on and before.has_landed(now))
+  claim (result?.outcome is some(:thrown(_)))
+    == (is_on and move is :shoot and before.is_in_air(now))
+
+  // The dive comes from the keeper's memory and the approach, and aiming changes neither.
+  claim if result?.outcome is some(:thrown(shot)) {
+    shot.aim == before.aim and shot.dive == (old @keeper).choose_dive(before.approach)
+  }
+
+  claim if move is :adjust(_) and result is none { @current.approach == before.approach }
+
+  // He learns only from a ball that was thrown, so an aim that was never used stays secret.
+  claim if result?.outcome is not some(:thrown(_)) { @keeper == old @keeper }
+  claim if result?.outcome is some(:thrown(shot)) and shot.aim.ending() is some(ending) {
+    @keeper.memory.last() is some(latest)
+      and latest.ending == ending
+      and latest.situation.approach == before.approach
+  }
+
+  if @is_over() { return none }
+  end = try @current.play(move, now)
+  record = Record { approach: @current.approach, outcome: @outcome(end) }
+
+  if end is :thrown and @current.aim.ending() is some(ending) {
+    @keeper.remember(@current.approach, ending)
+  }
+
+  @records.push(record)
+  @current = Attempt.new()
+  record
+}
+
+fn Game.outcome(self, end: End) -> Outcome {
+  match end {
+    :thrown => :thrown(Shot { aim: @current.aim, dive: @keeper.choose_dive(@current.approach) })
+    :cancelled(foul) => :cancelled(foul)
+  }
+}
+
+pub fn Shot.verdict(self) -> Verdict {
+  ending = @aim.ending() else return :wide
+  if @dive.stops(ending, has_spin: @aim.spin() is not none) { :saved } else { :goal }
+}
+
+pub fn Record.is_goal(self) -> Bool {
+  claim if @outcome is :cancelled(_) { not result }
+
+  @outcome is :thrown(shot) and shot.verdict() is :goal
+}

@@ -1,0 +1,61 @@
+import ./aim { Adjustment }
+import ./players { Plan, game_after }
+
+const fake_left_shoot_right = Plan { fake: :left, adjustments: [:shift(:right)] }
+
+fn last_dive(played: Game) -> Dive? {
+  if played.records.last()?.outcome is some(:thrown(shot)) { shot.dive } else { none }
+}
+
+test "the same trick works once" {
+  played = game_after(List.filled(20, fake_left_shoot_right))
+  expect played.is_over() and played.goals() == 1 and played.records[0].is_goal()
+}
+
+test "swapping corners every time is soon found out" {
+  other = Plan { fake: :left, adjustments: [:shift(:left)] }
+  played =
+    game_after(List.filled_by(20, at => if at % 2 == 0 { fake_left_shoot_right } else { other }))
+  expect played.records[5..].all(record => not record.is_goal())
+}
+
+test "teaching him a habit and then breaking it scores" {
+  betrayal = Plan { fake: :left, adjustments: [:shift(:left)] }
+  expect game_after(List.filled(3, fake_left_shoot_right) + [betrayal]).records[3].is_goal()
+}
+
+test "spin gets a bounce past a keeper who went high on that side" {
+  plain = Plan { adjustments: [:shift(:right), :lower] }
+  spun = Plan { adjustments: [:spin(:right)] }
+  expect not game_after([fake_left_shoot_right, plain]).records[1].is_goal()
+  expect game_after([fake_left_shoot_right, spun]).records[1].is_goal()
+}
+
+test "a foul or a wide ball costs one attempt, and teaches the keeper nothing" {
+  played = game_after([
+    each(
+      Plan { finish: :fourth_step },
+      Plan { ..fake_left_shoot_right, finish: :land },
+      Plan { adjustments: [:shift(:left), :spin(:left)] },
+    ),
+  ])
+
+  expect played.records.size == 1 and played.goals() == 0 and played.keeper == Keeper.new()
+}
+
+test "there's no twenty-first attempt" (move: Move) {
+  finished = game_after(List.filled(20, Plan { finish: :land }))
+  var played = copy finished
+  expect played.play(move, 1h) is none and played == finished
+}
+
+test "the dive is the same wherever the shot is aimed" (
+  earlier: List<Plan>,
+  plan: Plan,
+  other_aim: List<Adjustment>,
+) {
+  history = earlier.first_items(19)
+  dive = last_dive(game_after(history + [Plan { ..plan, finish: :shoot }]))
+  other = last_dive(game_after(history + [Plan { ..plan, finish: :shoot, adjustments: other_aim }]))
+  expect dive is not none and dive == other
+}
