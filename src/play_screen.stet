@@ -1,0 +1,83 @@
+// The screen during a game: the score, and below it what's happening and which keys work.
+import extra/tui { Frame, Run, Style }
+import ./app { App, Replay }
+import ./approach
+import ./attempt { Attempt }
+import ./game { Game, Record, attempts_per_game }
+import ./styles
+import ./words
+
+const message_row = 21
+const keys_row = 23
+
+pub fn draw(edit frame: Frame, state: App, now: Duration) {
+  draw_score(edit frame, state.known_game(now))
+  if state.screen is :replay(replay) {
+    draw_result(edit frame, replay, now)
+  } else {
+    draw_prompt(edit frame, state.game.current)
+  }
+}
+
+pub fn draw_score(edit frame: Frame, played: Game) {
+  frame.put(1, 0, "THE KEEPER REMEMBERS", styles.title)
+  for at in 0..attempts_per_game {
+    mark = played.records.get(at).map(record => score_mark(record))
+    frame.put_row(27 + at + at / 5, 0, [mark else Run { text: "·", style: styles.muted }])
+  }
+
+  frame.put(58, 0, "Goals {played.goals()}", styles.good)
+  frame.put(68, 0, "{attempts_per_game - played.records.size} to go", Style {})
+}
+
+fn score_mark(record: Record) -> Run {
+  match record.outcome {
+    _ if record.is_goal() => Run { text: "●", style: styles.good }
+    :thrown(shot) if shot.verdict() is :saved => Run { text: "x", style: styles.bad }
+    else => Run { text: "-", style: styles.warning }
+  }
+}
+
+fn draw_prompt(edit frame: Frame, current: Attempt) {
+  if current.jump is not none {
+    frame.put(1, message_row, "In the air! Shoot before you land.", styles.strong)
+    return draw_keys(edit frame, [
+      ("Arrows", "aim"),
+      ("D F", "fake"),
+      ("C V", "spin"),
+      ("Space", "shoot"),
+    ])
+  }
+
+  prompt = match current.approach.steps.size {
+    0 => "Take your first step when you're ready."
+    approach.max_steps => "Now jump!"
+    else => "Step again on the beat."
+  }
+
+  frame.put(1, message_row, prompt, styles.strong)
+  draw_keys(edit frame, [("← ↑ →", "step"), ("Space", "jump")])
+}
+
+fn draw_result(edit frame: Frame, replay: Replay, now: Duration) {
+  if replay.is_decided(now) {
+    frame.put_row(1, message_row, [
+      Run { text: words.headline(replay.record), style: score_mark(replay.record).style },
+      Run { text: " {words.what_happened(replay.record)}" },
+    ])
+    frame.put(1, message_row + 1, words.why(replay.record), Style {})
+  }
+
+  if replay.can_be_dismissed(now) { draw_keys(edit frame, [("Space", "go on")]) }
+}
+
+// Lists these keys and what they do, and then the key that quits.
+pub fn draw_keys(edit frame: Frame, keys: [(Str, Str)]) {
+  var runs = List<Run>()
+  for (key, purpose) in keys + [("Q", "quit")] {
+    runs.push(Run { text: key, style: styles.title })
+    runs.push(Run { text: " {purpose}   ", style: styles.muted })
+  }
+
+  frame.put_row(1, keys_row, runs)
+}

@@ -1,0 +1,86 @@
+// A Session runs the view with no terminal.
+
+const left = "\x1b[D"
+const right = "\x1b[C"
+const up = "\x1b[A"
+const down = "\x1b[B"
+
+type Player { state: App, session: ui.Session }
+
+fn Player.new() -> Player {
+  var player = Player { state: App.new(), session: ui.Session.new((80, 24)) }
+  _ = player.screen()
+  player
+}
+
+fn Player.screen(edit self) -> Text {
+  @session.render((edit provider) => with ui.View = edit provider { show(edit @state) }).text()
+}
+
+// Types the keys, waits, and returns what's then on the screen.
+fn Player.press(edit self, keys: Str, wait: Duration = 0s) -> Text {
+  @session.send_keys(keys)
+  _ = @screen()
+  @session.advance(wait)
+  @screen()
+}
+
+fn Player.run_and_jump(edit self) {
+  for key in [up, up, up] { _ = @press(key, wait: 500ms) }
+  _ = @press(" ")
+}
+
+test "a fake one way and a shot the other scores, and then he's ready for it" {
+  var player = Player.new()
+  player.run_and_jump()
+  first = player.press("d{right} ", wait: 1s)
+  expect first.contains("GOAL! You went high right. He went high left.")
+  expect first.contains("Goals 1") and first.contains("19 to go")
+
+  _ = player.press(" ")
+  player.run_and_jump()
+  second = player.press("d{right} ", wait: 1s)
+  expect second.contains("SAVED! You went high right, and so did he.")
+  expect second.contains("His read: given the choice, you go high right (1 of 1).")
+}
+
+test "each key in the air does what the screen says" {
+  (keys, result) = each(
+    ("f{left}{down} ", "GOAL! You went low left. He went high right."),
+    ("{down}{up}{left} ", "SAVED! You went high left. He went high middle, and stretched."),
+    ("C ", "GOAL! You went low left. He went high middle."),
+    ("{right}v ", "WIDE! The spin took it outside the post."),
+  )
+
+  var player = Player.new()
+  player.run_and_jump()
+  expect player.press(keys, wait: 1s).contains(result)
+}
+
+test "the score doesn't give away a ball that's still on its way" {
+  var player = Player.new()
+  player.run_and_jump()
+  expect player.press("d{right} ", wait: 300ms).contains("Goals 0")
+}
+
+test "a held arrow is one foul" {
+  var player = Player.new()
+  screen = player.press(left.repeat(30), wait: 1s)
+  expect screen.contains("TOO MANY STEPS!") and screen.contains("19 to go")
+}
+
+test "the attacker lands with no key pressed, and a late shot doesn't dismiss that" {
+  var player = Player.new()
+  player.run_and_jump()
+  expect player.press("", wait: 2200ms).contains("In the air!")
+  expect player.press("", wait: 100ms).contains("LANDED WITH THE BALL!")
+  screen = player.press(" ")
+  expect screen.contains("LANDED WITH THE BALL!") and screen.contains("19 to go")
+}
+
+test "q quits in the middle of a jump" {
+  var player = Player.new()
+  player.run_and_jump()
+  _ = player.press(each("q", "Q"))
+  expect player.session.has_quit()
+}
