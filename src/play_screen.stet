@@ -8,7 +8,6 @@ import ./styles
 import ./words
 
 const message_row = 21
-const keys_row = 23
 
 pub fn draw(edit frame: Frame, state: App, now: Duration) {
   draw_score(edit frame, state.known_game(now))
@@ -71,7 +70,7 @@ fn draw_result(edit frame: Frame, replay: Replay, now: Duration) {
   if replay.can_be_dismissed(now) { draw_keys(edit frame, [("Space", "go on")]) }
 }
 
-// Lists these keys and what they do, and then the key that quits.
+// Lists these keys and what they do on the last row, and then the key that quits.
 pub fn draw_keys(edit frame: Frame, keys: [(Str, Str)]) {
   var runs = List<Run>()
   for (key, purpose) in keys + [("Q", "quit")] {
@@ -79,5 +78,5 @@ pub fn draw_keys(edit frame: Frame, keys: [(Str, Str)]) {
     runs.push(Run { text: " {purpose}   ", style: styles.muted })
   }
 
-  frame.put_row(1, keys_row, runs)
+  frame.put_row(1, frame.rows - 1, runs)
 }

@@ -84,3 +84,20 @@ test "q quits in the middle of a jump" {
   _ = player.press(each("q", "Q"))
   expect player.session.has_quit()
 }
+
+test "after twenty attempts the report shows the goals and the habits, until Enter starts again" {
+  var player = Player.new()
+  _ = player.press(up.repeat(4), wait: 1s)
+  for _ in 0..19 {
+    _ = player.press(" ")
+    _ = player.press("{up} d{right} ", wait: 1s)
+  }
+
+  screen = player.press("   ")
+  expect screen.contains("You scored 1 of 20.")
+  expect screen.contains("18 given the choice, you go high right")
+    and screen.contains("shots 3, 4,")
+  expect screen.contains("1 you took a fourth step")
+
+  expect player.press("\r").contains("20 to go") and player.state == App.new()
+}

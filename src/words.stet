@@ -3,6 +3,7 @@ import ./game { Record, Shot }
 import ./goal { Side, Zone }
 import ./habit { Cue, Habit }
 import ./keeper { Dive }
+import ./report { Cause }
 
 table arrow(side: Side) -> Str {
   :left   => "←"
@@ -69,4 +70,29 @@ pub fn why(record: Record) -> Text {
 fn reasoning(dive: Dive) -> Text {
   evidence = dive.evidence else return "He had nothing to count yet, so he followed your body."
   "His read: {tendency(evidence.habit)} ({evidence.hits} of {evidence.seen})."
+}
+
+pub fn cause(reason: Cause) -> Text {
+  match reason {
+    :habit(known) => tendency(known)
+    :guess => "he guessed right before he knew you"
+    :stretch => "you didn't fake, so he could stretch across"
+    :wide => "your spin took the ball wide"
+    :foul(:fourth_step) => "you took a fourth step"
+    :foul(:landed) => "you landed with the ball"
+  }
+}
+
+// As in "shots 3, 8", for the positions 2 and 7.
+pub fn shot_numbers(attempts: [Size]) -> Text {
+  numbers = attempts.map(at => "{at + 1}").join(", ")
+  if attempts.size == 1 { "shot {numbers}" } else { "shots {numbers}" }
+}
+
+pub table rating(goals: Size) -> Str {
+  0..=4   => "He'll sleep well tonight."
+  5..=9   => "He had the better of you."
+  10..=13 => "A fair duel."
+  14..=16 => "You kept him guessing."
+  else    => "He'll never forget you."
 }

@@ -1,0 +1,58 @@
+// Why each attempt that didn't score was lost.
+import ./attempt { Foul }
+import ./game { Record, Shot }
+import ./habit { Habit }
+
+pub type Cause =
+  | habit(Habit)  // It sent the keeper to the side that the ball went to.
+  | guess         // He had nothing to count, and picked the right side.
+  | stretch       // He picked the wrong side, but no fake kept him from reaching across.
+  | wide
+  | foul(Foul)
+
+// `attempts` are positions in the game's records.
+pub data Loss { cause: Cause, attempts: List<Size> }
+
+// Returns none for a goal.
+pub fn cause_of(record: Record) -> Cause? {
+  claim (result is none) == record.is_goal()
+
+  // A habit is only blamed for a save, and only if it's the one that the keeper acted on.
+  claim if result is some(:habit(blamed)) {
+    record.outcome is :thrown(shot)
+      and shot.verdict() is :saved
+      and shot.dive.evidence?.habit == blamed
+  }
+
+  match record.outcome {
+    :cancelled(foul) => :foul(foul)
+    :thrown(shot) => match shot.verdict() {
+      :goal => none
+      :wide => :wide
+      :saved => cause_of_save(shot)
+    }
+  }
+}
+
+fn cause_of_save(shot: Shot) -> Cause {
+  if shot.aim.ending()?.side != shot.dive.zone.side { return :stretch }
+  if shot.dive.evidence is some(evidence) { :habit(evidence.habit) } else { :guess }
+}
+
+// Groups the lost attempts by cause, with the costliest first.
+pub fn losses(records: [Record]) -> List<Loss> {
+  claim result.sum(loss => loss.attempts.size) + records.count(record => record.is_goal())
+    == records.size
+
+  var found = List<Loss>()
+  for at, record in records {
+    cause = cause_of(record) else continue
+    match found.find_where(loss => loss.cause == cause) {
+      some(known) => found[known].attempts.push(at)
+      none => found.push(Loss { cause, attempts: [at] })
+    }
+  }
+
+  found.sort_by(loss => -loss.attempts.size)
+  found
+}

@@ -1,0 +1,44 @@
+import ./goal { Zone }
+import ./players { Plan, game_after }
+
+const high_right = Zone { side: :right, height: :high }
+const trick = Plan { fake: :left, adjustments: [:shift(:right)] }
+
+test "each kind of loss has its cause, and the costliest comes first" {
+  played = game_after([
+    Plan { fake: :right, adjustments: [:shift(:right)] },
+    Plan { finish: :land },
+    trick,
+    Plan { finish: :fourth_step },
+    Plan { fake: :left, adjustments: [:shift(:right), :lower] },
+    Plan { adjustments: [:shift(:left), :spin(:left)] },
+    Plan {},
+    Plan { fake: :left, adjustments: [:shift(:left)] },
+  ])
+
+  expect losses(played.records) == [
+    Loss { cause: :habit(Habit { cue: :anything, ending: high_right }), attempts: [2, 4] },
+    Loss { cause: :guess, attempts: [0] },
+    Loss { cause: :foul(:landed), attempts: [1] },
+    Loss { cause: :foul(:fourth_step), attempts: [3] },
+    Loss { cause: :wide, attempts: [5] },
+    Loss { cause: :stretch, attempts: [6] },
+  ]
+}
+
+test "the report finds a habit that hangs on the fake" {
+  mirror = Plan { fake: :right, adjustments: [:shift(:left)] }
+  played = game_after(List.filled_by(20, at => if at % 5 < 3 { trick } else { mirror }))
+  expect losses(played.records)[0].cause == :habit(Habit { cue: :fake(:left), ending: high_right })
+}
+
+test "every attempt is a goal or is listed once, under its own cause" (plans: List<Plan>) {
+  records = game_after(plans).records
+  found = losses(records)
+  expect found.flat_map(loss => loss.attempts).sorted()
+    == List.filled_by(records.size, at => at).filter(at => not records[at].is_goal())
+  for loss in found {
+    expect loss.attempts.all(at => cause_of(records[at]) == loss.cause)
+    expect found.count(other => other.cause == loss.cause) == 1
+  }
+}

@@ -1,0 +1,53 @@
+// The screen after the last attempt: the goals, and what gave the other shots away.
+import extra/term_ui as ui
+import extra/tui { Run }
+import ./game { Game, attempts_per_game }
+import ./play_screen
+import ./report { Loss }
+import ./styles
+import ./words
+
+pub fn show(played: Game) {
+  ui.canvas(height: :fixed(1), (edit frame) => play_screen.draw_score(edit frame, played))
+  ui.column(height: :fill, gap: 1, padding: (1, 1), () => {
+    ui.styled_text([
+      Run {
+        text: "FULL TIME. You scored {played.goals()} of {attempts_per_game}. ",
+        style: styles.good,
+      },
+      Run { text: words.rating(played.goals()) },
+    ])
+    ui.scroll("losses", () => show_losses(report.losses(played.records)))
+  })
+
+  ui.canvas(height: :fixed(1), (edit frame) => {
+    play_screen.draw_keys(edit frame, [("Enter", "play a new keeper"), ("↑ ↓", "scroll")])
+  })
+}
+
+fn show_losses(losses: [Loss]) {
+  habits = losses.filter(loss => loss.cause is :habit(_))
+  others = losses.filter(loss => loss.cause is not :habit(_))
+  ui.column(gap: 1, () => {
+    if habits.is_empty() {
+      ui.label("No habit gave a shot away.", style: styles.title)
+    } else {
+      show_section("The habits that gave you away", habits)
+    }
+
+    if not others.is_empty() { show_section("Other lost shots", others) }
+  })
+}
+
+fn show_section(title: Str, losses: [Loss]) {
+  ui.column(() => {
+    ui.label(title, style: styles.title)
+    for loss in losses {
+      ui.row(gap: 1, () => {
+        ui.label("{loss.attempts.size}", style: styles.bad, align: :right, width: :fixed(3))
+        ui.label(words.cause(loss.cause), width: :fixed(50))
+        ui.text(words.shot_numbers(loss.attempts), style: styles.muted, width: :fill)
+      })
+    }
+  })
+}
