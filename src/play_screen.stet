@@ -1,9 +1,11 @@
-// The screen during a game: the score, and below it what's happening and which keys work.
+// The screen during a game: the score, the court, and below it what's happening and which keys
+// work.
 import extra/tui { Frame, Run, Style }
 import ./app { App, Replay }
 import ./approach
 import ./attempt { Attempt }
 import ./game { Game, Record, attempts_per_game }
+import ./scene
 import ./styles
 import ./words
 
@@ -12,8 +14,10 @@ const message_row = 21
 pub fn draw(edit frame: Frame, state: App, now: Duration) {
   draw_score(edit frame, state.known_game(now))
   if state.screen is :replay(replay) {
+    scene.live(replay.before.current, replay.started).draw(edit frame, 0, 1)
     draw_result(edit frame, replay, now)
   } else {
+    scene.live(state.game.current, now).draw(edit frame, 0, 1)
     draw_prompt(edit frame, state.game.current)
   }
 }

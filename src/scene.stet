@@ -1,0 +1,138 @@
+// Places the two players and the ball on the court.
+import ./aim { Aim }
+import ./approach { Approach }
+import ./attempt { Attempt, Jump }
+import ./court
+import ./figure { Pose }
+import ./goal { Side, Zone }
+import ./picture { Ink, Picture, Point, point }
+
+const stride_time = 180ms
+const ball_ink: Ink = 226
+const aim_ink: Ink = 51
+const shadow_ink: Ink = 17
+
+// A keeper's pose has x = 0 in the middle of the goal.
+const keeper_ready = Pose {
+  head: point(0.0, 9.0),
+  hip: point(0.0, 15.0),
+  hands: [point(-5.0, 8.0), point(5.0, 8.0)],
+  feet: [point(-3.0, 20.0), point(3.0, 20.0)],
+}
+
+// An attacker's pose has (0, 0) between the feet. The ball is in the second hand.
+const running = Pose {
+  head: point(0.0, -10.0),
+  hip: point(0.0, -4.0),
+  hands: [point(-4.0, -5.0), point(4.0, -6.0)],
+  feet: [point(-2.0, 0.0), point(2.0, 0.0)],
+}
+
+const leaping = Pose {
+  ..running,
+  hands: [point(-5.0, -7.0), point(4.0, -11.0)],
+  feet: [point(-1.0, 0.0), point(4.0, -2.0)],
+}
+
+// An attempt that's under way.
+pub fn live(current: Attempt, now: Duration) -> Picture {
+  var scene = court.empty(cheer: 0)
+  waiting_keeper(current.approach).draw(edit scene, figure.keeper_kit)
+  attacker = attacker_pose(current, now)
+  draw_attacker(edit scene, attacker, current, now)
+  if current.jump is not none { draw_aim(edit scene, current.aim) }
+  draw_ball(edit scene, attacker.hands[1])
+  scene
+}
+
+// He shuffles along with the run, and leans toward a fake.
+fn waiting_keeper(seen: Approach) -> Pose {
+  lean = F64(seen.fake?.side.offset else 0)
+  var pose = keeper_ready.moved(court.center + drift(seen.steps) + lean, 0.0)
+  pose.head = pose.head.moved(2.0 * lean, 0.0)
+  for edit hand in pose.hands { hand = hand.moved(3.0 * lean, 0.0) }
+  pose
+}
+
+fn draw_attacker(edit scene: Picture, pose: Pose, current: Attempt, now: Duration) {
+  shadow = ground_below(current, now).moved(0.0, 1.0)
+  scene.line(shadow.moved(-3.0, 0.0), shadow.moved(3.0, 0.0), shadow_ink)
+  pose.draw(edit scene, figure.attacker_kit)
+}
+
+fn attacker_pose(current: Attempt, now: Duration) -> Pose {
+  ground = ground_below(current, now)
+  jump = current.jump else {
+    var pose = running.moved(ground.x, ground.y)
+    if current.has_started() and now - current.last_step_at < stride_time {
+      pose.feet[current.approach.steps.size % 2].y -= 2.0
+    }
+
+    return pose
+  }
+
+  flown = share_flown(jump, now)
+  peak = 1.0 + 1.5 * (jump.lands - jump.takes_off).float_seconds()
+  height = peak * 4.0 * flown * (1.0 - flown)
+  var pose = if flown < 1.0 { leaping } else { running }
+  if current.approach.fake is some(direction) and flown < 1.0 {
+    pose.hands[1] = point(7.0 * F64(direction.side.offset), -10.0)
+  }
+
+  pose.moved(ground.x, ground.y - height)
+}
+
+fn ground_below(current: Attempt, now: Duration) -> Point {
+  steps = current.approach.steps
+  stride = progress(now - current.last_step_at, stride_time)
+  ground = footing(steps.first_items(max(steps.size - 1, 0))).toward(footing(steps), stride)
+  if current.jump is some(jump) { ground.moved(0.0, -3.0 * share_flown(jump, now)) } else { ground }
+}
+
+fn share_flown(jump: Jump, now: Duration) -> F64 {
+  progress(now - jump.takes_off, jump.lands - jump.takes_off)
+}
+
+// Where the attacker stands after these steps.
+fn footing(steps: [Side]) -> Point {
+  point(court.center + 6.0 * drift(steps), 36.0 - 1.5 * F64(steps.size))
+}
+
+fn drift(steps: [Side]) -> F64 { F64(steps.sum(side => side.offset)) }
+
+// The share of `whole` that has passed, from 0 to 1.
+fn progress(passed: Duration, whole: Duration) -> F64 {
+  (passed.float_seconds() / whole.float_seconds()).clamp(0.0, 1.0)
+}
+
+// Marks where the ball would end up, and for a bounce, how it would get there.
+fn draw_aim(edit scene: Picture, aim: Aim) {
+  end = target(aim)
+  for (right, down) in [(-1.0, -1.0), (1.0, -1.0), (-1.0, 1.0), (1.0, 1.0)] {
+    corner = end.moved(3.0 * right, 2.0 * down)
+    scene.line(corner, corner.moved(-right, 0.0), aim_ink)
+    scene.line(corner, corner.moved(0.0, -down), aim_ink)
+  }
+
+  if bounce_spot(aim) is some(bounce) {
+    scene.line(bounce.moved(-1.0, 0.0), bounce.moved(1.0, 0.0), aim_ink)
+    for share in [0.3, 0.6] { scene.dot(bounce.toward(end, share), aim_ink) }
+  }
+}
+
+// Where the ball reaches the goal line, which is outside the post if it's wide.
+fn target(aim: Aim) -> Point {
+  bend = F64(aim.spin()?.side.offset else 0)
+  court.spot(Zone { side: aim.side, height: aim.height() }).moved(court.side_width * bend, 0.0)
+}
+
+fn bounce_spot(aim: Aim) -> Point? {
+  if aim.flight is :high { return none }
+  point(court.center + court.side_width * F64(aim.side.offset), court.goal_line + 4.0)
+}
+
+fn draw_ball(edit scene: Picture, at: Point) {
+  for down in [-1.0, 0.0] {
+    scene.line(at.moved(0.0, down), at.moved(1.0, down), ball_ink)
+  }
+}
