@@ -43,6 +43,14 @@ pub fn Pose.toward(self, end: Pose, share: F64) -> Pose {
   }
 }
 
+// Stretches the nearest hand or foot to the ball.
+pub fn Pose.touching(self, ball: Point) -> Pose {
+  var limbs = [@hands[0], @hands[1], @feet[0], @feet[1]]
+  nearest = limbs.find_min_by(limb => limb.distance(ball)) else panic("a player has limbs")
+  limbs[nearest] = ball
+  Pose { ..self, hands: [limbs[0], limbs[1]], feet: [limbs[2], limbs[3]] }
+}
+
 pub fn Pose.draw(self, edit scene: Picture, kit: Kit) {
   shoulders = @head.toward(@hip, 0.35)
   for at, outward in [-1.0, 1.0] {

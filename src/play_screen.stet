@@ -14,7 +14,7 @@ const message_row = 21
 pub fn draw(edit frame: Frame, state: App, now: Duration) {
   draw_score(edit frame, state.known_game(now))
   if state.screen is :replay(replay) {
-    scene.live(replay.before.current, replay.started).draw(edit frame, 0, 1)
+    scene.replayed(replay, now).draw(edit frame, 0, 1)
     draw_result(edit frame, replay, now)
   } else {
     scene.live(state.game.current, now).draw(edit frame, 0, 1)

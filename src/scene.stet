@@ -1,15 +1,21 @@
 // Places the two players and the ball on the court.
 import ./aim { Aim }
+import ./app { Replay }
 import ./approach { Approach }
 import ./attempt { Attempt, Jump }
 import ./court
 import ./figure { Pose }
+import ./game { Shot }
 import ./goal { Side, Zone }
 import ./picture { Ink, Picture, Point, point }
 
 const stride_time = 180ms
+const dive_time = 400ms
+const rebound_time = 350ms
+const cheer_time = 2s
 const ball_ink: Ink = 226
 const aim_ink: Ink = 51
+const trail_ink: Ink = 229
 const shadow_ink: Ink = 17
 
 // A keeper's pose has x = 0 in the middle of the goal.
@@ -18,6 +24,34 @@ const keeper_ready = Pose {
   hip: point(0.0, 15.0),
   hands: [point(-5.0, 8.0), point(5.0, 8.0)],
   feet: [point(-3.0, 20.0), point(3.0, 20.0)],
+}
+
+const star_jump = Pose {
+  head: point(0.0, 8.0),
+  hip: point(0.0, 14.0),
+  hands: [point(-3.0, 5.0), point(3.0, 5.0)],
+  feet: [point(-6.0, 17.0), point(6.0, 17.0)],
+}
+
+const crouch = Pose {
+  head: point(0.0, 12.0),
+  hip: point(0.0, 18.0),
+  hands: [point(-4.0, 17.0), point(4.0, 17.0)],
+  feet: [point(-7.0, 20.0), point(7.0, 20.0)],
+}
+
+const high_right_dive = Pose {
+  head: point(8.0, 8.0),
+  hip: point(5.0, 14.0),
+  hands: [point(3.0, 6.0), point(13.0, 7.0)],
+  feet: [point(1.0, 19.0), point(11.0, 16.0)],
+}
+
+const low_right_dive = Pose {
+  head: point(9.0, 14.0),
+  hip: point(3.0, 18.0),
+  hands: [point(12.0, 11.0), point(13.0, 18.0)],
+  feet: [point(-4.0, 17.0), point(-3.0, 20.0)],
 }
 
 // An attacker's pose has (0, 0) between the feet. The ball is in the second hand.
@@ -43,6 +77,81 @@ pub fn live(current: Attempt, now: Duration) -> Picture {
   if current.jump is not none { draw_aim(edit scene, current.aim) }
   draw_ball(edit scene, attacker.hands[1])
   scene
+}
+
+// The end of an attempt. After a foul, everyone stops where they were.
+pub fn replayed(replay: Replay, now: Duration) -> Picture {
+  ended = replay.before.current
+  :thrown(shot) = replay.record.outcome else return live(ended, replay.started)
+
+  passed = now - replay.started
+  is_cheering = replay.record.is_goal() and replay.is_decided(now) and passed < cheer_time
+  var scene = court.empty(cheer: if is_cheering { passed.ms() / 150 } else { 0 })
+
+  waiting_keeper(ended.approach)
+    .toward(diving_keeper(shot), progress(passed, dive_time))
+    .draw(edit scene, figure.keeper_kit)
+
+  release = attacker_pose(ended, replay.started).hands[1]
+  flown = progress(passed, app.flight_time)
+  for dot in 1..10 {
+    share = F64(dot) / 10.0
+    if share < flown {
+      scene.dot(ball_in_flight(release, shot.aim, share), trail_ink)
+    }
+  }
+
+  // The slow motion ends with the throw, so the attacker drops out of the way.
+  sped_up = replay.started + passed * 3
+  var attacker = attacker_pose(ended, sped_up)
+  attacker.hands[1] = attacker.hip.moved(3.0, 0.0)
+  draw_attacker(edit scene, attacker, ended, sped_up)
+
+  rebound = progress(passed - app.flight_time, rebound_time)
+  draw_ball(
+    edit scene,
+    ball_in_flight(release, shot.aim, flown).toward(resting_place(shot), rebound),
+  )
+  scene
+}
+
+// His pose at the end of the dive. In a save, the nearest hand or foot gets to the ball.
+fn diving_keeper(shot: Shot) -> Pose {
+  dive = dive_pose(shot.dive.zone)
+  if shot.verdict() is :saved and shot.aim.ending() is some(ending) {
+    return dive.toward(dive_pose(ending), 0.5).touching(court.spot(ending))
+  }
+
+  dive
+}
+
+fn dive_pose(zone: Zone) -> Pose {
+  rightward = match (zone.side, zone.height) {
+    (:middle, :high) => star_jump
+    (:middle, :low) => crouch
+    (_, :high) => high_right_dive
+    (_, :low) => low_right_dive
+  }
+
+  pose = if zone.side is :left { rightward.mirrored() } else { rightward }
+  pose.moved(court.center, 0.0)
+}
+
+// Where the ball is after this share of its way to the goal line.
+fn ball_in_flight(release: Point, aim: Aim, share: F64) -> Point {
+  bounce = bounce_spot(aim) else return release.toward(target(aim), share)
+  if share < 0.5 { return release.toward(bounce, 2.0 * share) }
+  bounce.toward(target(aim), 2.0 * share - 1.0)
+}
+
+fn resting_place(shot: Shot) -> Point {
+  end = target(shot.aim)
+  outward = (end.x - court.center) / court.side_width
+  match shot.verdict() {
+    :goal => point(end.x + 2.0 * outward, court.goal_line - 1.0)
+    :saved => point(end.x + 9.0 * outward - 5.0, court.goal_line + 5.0)
+    :wide => point(end.x + outward, court.goal_line)
+  }
 }
 
 // He shuffles along with the run, and leans toward a fake.

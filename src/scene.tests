@@ -12,3 +12,10 @@ test "the attacker is off the ground until the moment of landing" {
   expect attacker_pose(current, 1849ms).feet[0].y < ground_below(current, 1849ms).y
   expect attacker_pose(current, 1850ms).feet[0].y == ground_below(current, 1850ms).y
 }
+
+test "the keeper is drawn touching the ball exactly when he saves it" (shot: Shot) {
+  keeper = diving_keeper(shot)
+  ball = ball_in_flight(point(30.0, 20.0), shot.aim, 1.0)
+  is_touching = (keeper.hands[..] + keeper.feet).any(limb => limb.distance(ball) < 1.0)
+  expect is_touching == (shot.verdict() is :saved)
+}
