@@ -5,6 +5,7 @@ import ./app { App, Replay }
 import ./approach
 import ./attempt { Attempt }
 import ./game { Game, Record, attempts_per_game }
+import ./meter
 import ./scene
 import ./styles
 import ./words
@@ -15,9 +16,11 @@ pub fn draw(edit frame: Frame, state: App, now: Duration) {
   draw_score(edit frame, state.known_game(now))
   if state.screen is :replay(replay) {
     scene.replayed(replay, now).draw(edit frame, 0, 1)
+    meter.draw(edit frame, replay.before.current, replay.started)
     draw_result(edit frame, replay, now)
   } else {
     scene.live(state.game.current, now).draw(edit frame, 0, 1)
+    meter.draw(edit frame, state.game.current, now)
     draw_prompt(edit frame, state.game.current)
   }
 }
@@ -54,8 +57,8 @@ fn draw_prompt(edit frame: Frame, current: Attempt) {
 
   prompt = match current.approach.steps.size {
     0 => "Take your first step when you're ready."
-    approach.max_steps => "Now jump!"
-    else => "Step again on the beat."
+    approach.max_steps => "Now jump, on the green!"
+    else => "Step again as the marker crosses the green."
   }
 
   frame.put(1, message_row, prompt, styles.strong)

@@ -101,3 +101,18 @@ test "after twenty attempts the report shows the goals and the habits, until Ent
 
   expect player.press("\r").contains("20 to go") and player.state == App.new()
 }
+
+test "the marker is in the middle of the track on the beat, and each press is graded" {
+  var player = Player.new()
+  expect player.press(up, wait: 500ms).contains("░▒▒▒▒█▒▒▒▒░")
+  _ = player.press(up, wait: 200ms)
+  _ = player.press(up, wait: 600ms)
+  expect player.press(" ").contains("perfect early good")
+}
+
+test "the air bar runs down" {
+  var player = Player.new()
+  player.run_and_jump()
+  expect player.screen().count("━") == 50
+  expect player.press("", wait: 1800ms).count("━") == 10
+}
