@@ -6,6 +6,7 @@ import ./approach
 import ./attempt { Attempt }
 import ./game { Game, Record, attempts_per_game }
 import ./meter
+import ./notebook
 import ./scene
 import ./styles
 import ./words
@@ -13,7 +14,10 @@ import ./words
 const message_row = 21
 
 pub fn draw(edit frame: Frame, state: App, now: Duration) {
-  draw_score(edit frame, state.known_game(now))
+  known = state.known_game(now)
+  draw_score(edit frame, known)
+  notebook.draw(edit frame, known.keeper, known.current.approach)
+
   if state.screen is :replay(replay) {
     scene.replayed(replay, now).draw(edit frame, 0, 1)
     meter.draw(edit frame, replay.before.current, replay.started)

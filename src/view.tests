@@ -116,3 +116,9 @@ test "the air bar runs down" {
   expect player.screen().count("━") == 50
   expect player.press("", wait: 1800ms).count("━") == 10
 }
+
+test "the notebook shows a run as it's seen, and its ending once the ball has arrived" {
+  var player = Player.new()
+  expect player.press("{left}{up}{right} f{down} ", wait: 300ms).contains("← ↑ →  →   ?")
+  expect player.press("", wait: 300ms).contains("← ↑ →  →   low middle")
+}

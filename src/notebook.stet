@@ -1,0 +1,31 @@
+// The panel beside the court, which lists what the keeper remembers and what he can see now.
+import extra/tui { Frame, Style }
+import ./approach { Approach }
+import ./keeper { Keeper, memory_size }
+import ./styles
+import ./words
+
+const left = 58
+const top = 2
+
+pub fn draw(edit frame: Frame, rival: Keeper, seen: Approach) {
+  frame.put(left, top, "HE REMEMBERS", styles.title)
+  frame.put(left, top + 1, "run   fake ending", styles.muted)
+  for at in 0..memory_size {
+    match rival.memory.get(at) {
+      some(past) => {
+        text = line(past.situation.approach, words.zone(past.ending))
+        frame.put(left, top + 2 + at, text, Style {})
+      }
+      none => frame.put(left, top + 2 + at, "·", styles.muted)
+    }
+  }
+
+  frame.put(left, top + memory_size + 3, "HE SEES NOW", styles.title)
+  frame.put(left, top + memory_size + 4, line(seen, "?"), styles.strong)
+}
+
+fn line(seen: Approach, ending: Str) -> Text {
+  fake = if seen.fake is some(direction) { words.arrows([direction.side]) } else { "-" }
+  "{words.arrows(seen.steps).pad_end(7)}{fake}   {ending}"
+}
