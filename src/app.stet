@@ -14,14 +14,18 @@ pub type Button = left | right | up | down | action | fake(Direction) | spin(Dir
 // The end of an attempt. `before` is the game just before the move that ended it.
 pub data Replay { before: Game, record: Record, started: Duration }
 
-pub type Screen = playing | replay(Replay) | report
+pub type Screen = intro | playing | replay(Replay) | report
 
-pub type App { pub readonly game: Game = Game.new(), pub readonly screen: Screen = :playing }
+pub type App { pub readonly game: Game = Game.new(), pub readonly screen: Screen = :intro }
 
 pub fn App.new() -> App { App {} }
 
+// A new game against a keeper who remembers nothing.
+pub fn App.rematch() -> App { App { screen: :playing } }
+
 pub fn App.press(edit self, button: Button, now: Duration) {
   match @screen {
+    :intro => if button is :action { @screen = :playing }
     :playing => @play(move_for(button, is_in_air: @game.current.jump is not none), now)
     :replay(replay) => if button is :action and replay.can_be_dismissed(now) {
       @screen = if @game.is_over() { :report } else { :playing }

@@ -2,34 +2,56 @@
 import extra/term_ui as ui
 import extra/tui
 import ./app { App, Button }
+import ./intro_screen
 import ./play_screen
 import ./report_screen
 
 const frame_time = 25ms
+const screen_columns = 80
+const screen_rows = 24
 
 // This runs again after every key or timer, so it changes the state only inside a handler.
 pub fn show(edit state: App) {
   if ui.is_pressed(:char('q')) or ui.is_pressed(:char('Q')) { ui.quit() }
-  if state.screen is :report {
-    report_screen.show(state.game)
 
-    // This isn't Space, which a player who's hurrying through results would press once too often.
-    if ui.is_pressed(:enter) { state = App.new() }
-  } else {
-    show_play(edit state, ui.elapsed())
+  ui.with_size((columns, rows) => {
+    if columns < screen_columns or rows < screen_rows {
+      return ui.text(
+        "Make the window at least {screen_columns} by {screen_rows}, or press Q to quit."
+      )
+    }
+
+    margins = ((columns - screen_columns) / 2, (rows - screen_rows) / 2)
+    ui.column(height: :fill, padding: margins, () => show_screen(edit state, ui.elapsed()))
+  })
+}
+
+fn show_screen(edit state: App, now: Duration) {
+  match state.screen {
+    :intro => {
+      take_buttons(edit state, now)
+      ui.canvas((edit frame) => intro_screen.draw(edit frame))
+    }
+    :playing | :replay(_) => {
+      if ui.every("frame", frame_time) { state.tick(now) }
+      take_buttons(edit state, now)
+      ui.canvas((edit frame) => play_screen.draw(edit frame, state, now))
+    }
+    :report => {
+      report_screen.show(state.game)
+
+      // This isn't Space, which a player who's hurrying through results would press once too often.
+      if ui.is_pressed(:enter) { state = App.rematch() }
+    }
   }
 }
 
-fn show_play(edit state: App, now: Duration) {
-  if ui.every("frame", frame_time) { state.tick(now) }
-
+fn take_buttons(edit state: App, now: Duration) {
   ui.intercept_keys(event => {
     :key(key, :plain) = event else return false
     state.press(button_for(key) else return false, now)
     true
   })
-
-  ui.canvas((edit frame) => play_screen.draw(edit frame, state, now))
 }
 
 fn button_for(key: tui.Key) -> Button? {

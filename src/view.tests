@@ -1,5 +1,7 @@
 // A Session runs the view with no terminal.
 
+import ./game { Game }
+
 const left = "\x1b[D"
 const right = "\x1b[C"
 const up = "\x1b[A"
@@ -7,9 +9,11 @@ const down = "\x1b[B"
 
 type Player { state: App, session: ui.Session }
 
+// A player who has left the first screen.
 fn Player.new() -> Player {
   var player = Player { state: App.new(), session: ui.Session.new((80, 24)) }
-  _ = player.screen()
+  expect player.screen().contains("Teach him a habit")
+  expect player.press(" ").contains("Take your first step")
   player
 }
 
@@ -99,7 +103,7 @@ test "after twenty attempts the report shows the goals and the habits, until Ent
     and screen.contains("shots 3, 4,")
   expect screen.contains("1 you took a fourth step")
 
-  expect player.press("\r").contains("20 to go") and player.state == App.new()
+  expect player.press("\r").contains("20 to go") and player.state.game == Game.new()
 }
 
 test "the marker is in the middle of the track on the beat, and each press is graded" {
@@ -121,4 +125,33 @@ test "the notebook shows a run as it's seen, and its ending once the ball has ar
   var player = Player.new()
   expect player.press("{left}{up}{right} f{down} ", wait: 300ms).contains("← ↑ →  →   ?")
   expect player.press("", wait: 300ms).contains("← ↑ →  →   low middle")
+}
+
+test "a window that's too small takes no steps, and a large one has the game in its middle" {
+  var player = Player.new()
+  player.session.resize(each((79, 24), (80, 23)))
+  expect player.screen().contains("at least 80 by 24")
+  _ = player.press(up.repeat(4))
+
+  player.session.resize((100, 30))
+  screen = player.screen()
+  expect screen.contains("20 to go") and screen.lines()[3].starts_with("{" ".repeat(11)}THE KEEPER")
+}
+
+type Press = left | right | up | down | space | d | f | c | v
+
+test "any keys at any pace leave a game that can be drawn" (presses: List<(Press, u8)>) {
+  var player = Player.new()
+  for (press, pause) in presses.first_items(40) {
+    key = match press {
+      :left => left
+      :right => right
+      :up => up
+      :down => down
+      :space => " "
+      :d | :f | :c | :v => press.name
+    }
+
+    expect player.press(key, wait: 10ms * Int(pause)).contains("THE KEEPER REMEMBERS")
+  }
 }

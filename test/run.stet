@@ -1,6 +1,4 @@
 // Types into the built program, PROGRAM, on a terminal of its own, and checks what it draws.
-//
-// Keep this to starting, a key or two and quitting. Test whole screens with a ui.Session.
 import exec
 import net
 import settings
@@ -29,6 +27,17 @@ fn main() {
   terminal = Exec.stream(child, :input) else panic("it has no terminal")
   var screen = tui.Pane.new(80, 24, 0)
   wait_for(terminal, edit screen, "THE KEEPER REMEMBERS")
+  terminal.add(" ".bytes)
+  wait_for(terminal, edit screen, "Take your first step")
+
+  // A step, a jump, a fake to the left and a shot to the right.
+  terminal.add("\x1b[A d\x1b[C ".bytes)
+  wait_for(terminal, edit screen, "GOAL! You went high right.")
+  wait_for(terminal, edit screen, "go on")
+
+  // A step and a jump, and then only the real clock.
+  terminal.add(" \x1b[A ".bytes)
+  wait_for(terminal, edit screen, "LANDED WITH THE BALL!")
   terminal.add("q".bytes)
 
   // Read to the end, since it can't end while the terminal's buffer is full.
