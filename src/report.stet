@@ -43,6 +43,10 @@ fn cause_of_save(shot: Shot) -> Cause {
 pub fn losses(records: [Record]) -> List<Loss> {
   claim result.sum(loss => loss.attempts.size) + records.count(record => record.is_goal())
     == records.size
+  claim every loss in result { loss.is_true_of(records) }
+  claim every at, record in records {
+    record.is_goal() or any loss in result { loss.attempts.has(at) }
+  }
 
   var found = List<Loss>()
   for at, record in records {
@@ -55,4 +59,8 @@ pub fn losses(records: [Record]) -> List<Loss> {
 
   found.sort_by(loss => -loss.attempts.size)
   found
+}
+
+spec fn Loss.is_true_of(self, records: [Record]) -> Bool {
+  every at in @attempts { at < records.size and cause_of(records[at]) == @cause }
 }

@@ -75,7 +75,7 @@ fn reasoning(dive: Dive) -> Text {
 pub fn cause(reason: Cause) -> Text {
   match reason {
     :habit(known) => tendency(known)
-    :guess => "he guessed right before he knew you"
+    :guess => "he made a lucky first guess"
     :stretch => "you didn't fake, so he could stretch across"
     :wide => "your spin took the ball wide"
     :foul(:fourth_step) => "you took a fourth step"
