@@ -43,6 +43,13 @@ pub fn Game.play(edit self, move: Move, now: Duration) -> Record? {
   claim (result?.outcome is some(:thrown(_)))
     == (is_on and move is :shoot and before.is_in_air(now))
 
+  // Until it ends, no step goes uncounted and nothing puts off the landing.
+  claim if is_on and result is none {
+    is_step = move is :step(_) and before.jump is none
+    @current.approach.steps.size == before.approach.steps.size + (if is_step { 1 } else { 0 })
+      and (before.jump is none or @current.jump == before.jump)
+  }
+
   // The dive comes from the keeper's memory and the approach, and aiming changes neither.
   claim if result?.outcome is some(:thrown(shot)) {
     shot.aim == before.aim and shot.dive == (old @keeper).choose_dive(before.approach)
