@@ -29,7 +29,7 @@ A fourth step, or landing with the ball, cancels the shot and costs an attempt. 
 - The report has each attempt once: as a goal, or under its cause. It blames a habit only for a save in which the keeper acted on that habit.
 
 ## What's only tested
-Which situations count as the same cue, and that he picks the cue with the strongest evidence, are tested against a plain model. How far a dive reaches, the beat, the keys, and all that's drawn or put into words are tested by examples and generated input. One script plays the built program on a terminal.
+Which situations count as the same cue, and that he picks the cue with the strongest evidence, are tested by examples and against a plain model. How far a dive reaches, the beat, the keys, and all that's drawn or put into words are tested by examples and generated input. One script plays the built program on a terminal.
 
 ## The code
 | In src/ | What it has |
