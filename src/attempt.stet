@@ -41,6 +41,12 @@ pub fn Attempt.play(edit self, move: Move, now: Duration) -> End? {
   // Nothing puts off the landing.
   claim if old @jump is not none { @jump == old @jump }
 
+  // The only fake that he ever sees is the first that's made in the air.
+  claim @approach.fake == match move {
+    :fake(direction) if (old self).can_fake(now) => direction
+    else => old @approach.fake
+  }
+
   // Aiming and spinning change nothing that the keeper can see, and nor does the throw.
   claim if move is :adjust(_) | :shoot { @approach == old @approach }
 
@@ -89,6 +95,10 @@ pub spec fn Attempt.is_fourth_step(self, move: Move) -> Bool {
 
 pub spec fn Attempt.is_in_air(self, now: Duration) -> Bool {
   @jump is some(jump) and now < jump.lands
+}
+
+pub spec fn Attempt.can_fake(self, now: Duration) -> Bool {
+  @is_in_air(now) and @approach.fake is none
 }
 
 pub spec fn Attempt.has_landed(self, now: Duration) -> Bool {

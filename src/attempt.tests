@@ -56,3 +56,10 @@ test "a jump has one fake, which can't be taken back" {
   _ = attempt.play(:fake(:right), 2s)
   expect attempt.approach.fake == :left
 }
+
+test "whatever follows a spin, only a fake shows the keeper anything" {
+  var attempt = after_perfect_jump()
+  _ = attempt.play(:adjust(:spin(each(Direction.all))), 2s)
+  _ = attempt.play(each(Move.wait, :jump, :step(:left), :adjust(:raise), :shoot), 3s)
+  expect attempt.approach == after_perfect_jump().approach
+}

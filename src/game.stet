@@ -55,7 +55,24 @@ pub fn Game.play(edit self, move: Move, now: Duration) -> Record? {
     shot.aim == before.aim and shot.dive == (old @keeper).choose_dive(before.approach)
   }
 
+  // The approach holds the steps and the fake that were made, and nothing else gets into it.
+  claim if result is some(record) { record.approach == before.approach }
+  claim if is_on and result is none {
+    @current.approach.steps == match move {
+      :step(side) if before.jump is none => before.approach.steps + [side]
+      else => before.approach.steps
+    }
+  }
+
+  claim if is_on and result is none {
+    @current.approach.fake == match move {
+      :fake(direction) if before.can_fake(now) => direction
+      else => before.approach.fake
+    }
+  }
+
   claim if move is :adjust(_) and result is none { @current.approach == before.approach }
+  claim if not is_on or (move is :wait and result is none) { self == old self }
 
   // He learns only from a ball that was thrown, so an aim that was never used stays secret.
   claim if result?.outcome is not some(:thrown(_)) { @keeper == old @keeper }

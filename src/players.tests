@@ -21,7 +21,11 @@ pub fn follow(edit played: Game, plan: Plan) {
 
   _ = played.play(:jump, 0s)
   if plan.fake is some(direction) { _ = played.play(:fake(direction), 0s) }
-  for adjustment in plan.adjustments { _ = played.play(:adjust(adjustment), 0s) }
+  for adjustment in plan.adjustments {
+    _ = played.play(:adjust(adjustment), 0s)
+    _ = played.play(:wait, 0s)  // In the real game, frames go by between any two keys.
+  }
+
   _ = if plan.finish is :shoot { played.play(:shoot, 0s) } else { played.play(:wait, 1m) }
 }
 
