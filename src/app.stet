@@ -1,7 +1,7 @@
 // Which screen is showing, and what each button does there.
-import ./attempt { Move }
+import ./attempt { Attempt, Move }
 import ./game { Game, Record }
-import ./goal { Direction }
+import ./goal { Direction, Side }
 
 // How long a thrown ball takes to reach the goal line.
 pub const flight_time = 600ms
@@ -17,13 +17,32 @@ pub data Replay { before: Game, record: Record, started: Duration }
 pub type Screen = intro | playing | replay(Replay) | report
 
 pub type App { pub readonly game: Game = Game.new(), pub readonly screen: Screen = :intro }
+  // Play stops at twenty attempts and not before, and a replay is of the latest one.
+  claim match @screen {
+    :intro => @game.records.is_empty()
+    :playing => @game.records.size < 20
+    :replay(replay) => @game.records == replay.before.records + [replay.record]
+    :report => @game.records.size == 20
+  }
+
+  // Nothing changes an attempt that's over, or ends two at once.
+  claim every method {
+    @game.records == old @game.records
+      or (@screen is :replay(replay) and @game.records == old @game.records + [replay.record])
+  }
 
 pub fn App.new() -> App { App {} }
 
 // A new game against a keeper who remembers nothing.
-pub fn App.rematch() -> App { App { screen: :playing } }
+pub fn App.rematch() -> App {
+  claim result.game == Game.new() and result.screen is :playing
+
+  App { screen: :playing }
+}
 
 pub fn App.press(edit self, button: Button, now: Duration) {
+  claim @follows_press(old self, button, now)
+
   match @screen {
     :intro => if button is :action { @screen = :playing }
     :playing => @play(move_for(button, is_in_air: @game.current.jump is not none), now)
@@ -36,6 +55,13 @@ pub fn App.press(edit self, button: Button, now: Duration) {
 
 // Lets time pass, so that the attacker lands even if nothing is pressed.
 pub fn App.tick(edit self, now: Duration) {
+  // The clock brings a jump down, and does nothing else.
+  claim if old @screen is :playing and (old @game.current).has_landed(now) {
+    @has_just_ended(old self, now) and @game.records.last()?.outcome == :cancelled(:landed)
+  } else {
+    self == old self
+  }
+
   if @screen is :playing { @play(:wait, now) }
 }
 
@@ -67,3 +93,72 @@ pub fn Replay.is_decided(self, now: Duration) -> Bool {
 }
 
 pub fn Replay.can_be_dismissed(self, now: Duration) -> Bool { now - @started >= shortest_replay }
+
+// What a button has to do. This is in terms of buttons and not moves, so that it judges `move_for`.
+pub spec fn App.follows_press(self, was: App, button: Button, now: Duration) -> Bool {
+  match was.screen {
+    :playing => @follows_press_in_play(was, button, now)
+    :intro if button is :action => @game == was.game and @screen is :playing
+    :replay(replay) if button is :action and now - replay.started >= 900ms =>
+      @game == was.game and @screen is :playing | :report
+    else => self == was
+  }
+}
+
+pub spec fn App.follows_press_in_play(self, was: App, button: Button, now: Duration) -> Bool {
+  before = was.game.current
+  outcome = @game.records.last()?.outcome
+
+  if before.has_landed(now) {
+    @has_just_ended(was, now) and outcome == :cancelled(:landed)
+  } else if before.jump is none
+      and before.approach.steps.size == 3
+      and step_of(button) is not none {
+    @has_just_ended(was, now) and outcome == :cancelled(:fourth_step)
+  } else if before.is_in_air(now) and button is :action {
+    @has_just_ended(was, now)
+      and outcome is some(:thrown(shot))
+      and shot.aim == before.aim
+      and shot.dive == was.game.keeper.choose_dive(before.approach)
+  } else {
+    @screen is :playing
+      and @game.records == was.game.records
+      and @game.keeper == was.game.keeper
+      and carries_on(before, button, @game.current)
+  }
+}
+
+// Exactly one attempt has ended since `was`. Its result is on show, and the next starts afresh.
+pub spec fn App.has_just_ended(self, was: App, now: Duration) -> Bool {
+  @screen is :replay(replay)
+    and replay.started == now
+    and replay.before == was.game
+    and replay.record.approach == was.game.current.approach
+    and @game.records == was.game.records + [replay.record]
+    and @game.current == Attempt.new()
+}
+
+// On the ground each arrow is a step, and Space jumps once there's been one. In the air only the
+// first fake shows, and nothing puts off the landing.
+pub spec fn carries_on(before: Attempt, button: Button, after: Attempt) -> Bool {
+  if before.jump is none {
+    steps = before.approach.steps
+    after.approach.steps == (if step_of(button) is some(side) { steps + [side] } else { steps })
+      and after.approach.fake == before.approach.fake
+      and (after.jump is not none) == (button is :action and steps.size > 0)
+  } else {
+    fake: Direction? = if button is :fake(direction) { direction } else { none }
+    after.approach.steps == before.approach.steps
+      and after.approach.fake == (before.approach.fake else fake)
+      and after.jump == before.jump
+  }
+}
+
+pub spec fn step_of(button: Button) -> Side? {
+  match button {
+    :left => :left
+    :up => :middle
+    :right => :right
+    :down | :action | :fake(_) | :spin(_) => none
+  }
+}

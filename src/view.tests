@@ -73,6 +73,13 @@ test "a held arrow is one foul" {
   expect screen.contains("TOO MANY STEPS!") and screen.contains("19 to go")
 }
 
+test "any arrow that steps is a foul after any three" {
+  var player = Player.new()
+  _ = player.press(each(left, up, right).repeat(3))
+  screen = player.press(each(left, up, right))
+  expect screen.contains("TOO MANY STEPS!") and screen.contains("19 to go")
+}
+
 test "the attacker lands with no key pressed, and a late shot doesn't dismiss that" {
   var player = Player.new()
   player.run_and_jump()
