@@ -37,6 +37,12 @@ pub fn Situation.shows(self, cue: Cue) -> Bool {
 // Lists the cues that this situation shows. The plainer ones come first, and so win ties.
 pub fn Situation.cues(self) -> List<Cue> {
   claim every cue in result { @shows(cue) }
+  claim every cue: Cue {
+    if @shows(cue) { result.has(cue) }
+  }
+
+  claim result.first() == :anything
+  claim every at in 1..result.size { result[at - 1].rank() < result[at].rank() }
 
   var cues: List<Cue> = [:anything, :fake(@approach.fake)]
   if @approach.steps.last() is some(side) { cues.push(:last_step(side)) }
@@ -51,9 +57,12 @@ pub fn Situation.cues(self) -> List<Cue> {
 pub fn usual_ending(sightings: [Sighting], cue: Cue) -> Evidence? {
   claim (result is none) == sightings.all(sighting => not sighting.situation.shows(cue))
   claim if result is some(evidence) { evidence.habit.cue == cue and evidence.is_true_of(sightings) }
+  claim if result is some(evidence) { evidence.is_latest_of_ties(sightings) }
 
   var best: Evidence? = none
+  spec var best_at = 0
   for at, sighting in sightings {
+    invariant if best is some(leader) { leader.wins_ties_from(best_at, at, sightings) }
     invariant every earlier in sightings[..at] {
       if earlier.situation.shows(cue) {
         best is some(leader) and times_followed(sightings, cue, earlier.ending) <= leader.hits
@@ -64,6 +73,7 @@ pub fn usual_ending(sightings: [Sighting], cue: Cue) -> Evidence? {
     evidence = count(sightings, Habit { cue: copy cue, ending: sighting.ending })
     if best is some(leader) and leader.hits > evidence.hits { continue }
     best = evidence
+    spec best_at = at
   }
 
   best
@@ -95,6 +105,72 @@ pub spec fn Evidence.is_true_of(self, sightings: [Sighting]) -> Bool {
     }
 }
 
-spec fn times_followed(sightings: [Sighting], cue: Cue, ending: Zone) -> Int {
+// Any other ending that has followed the cue as often was last seen before this one.
+pub spec fn Evidence.is_latest_of_ties(self, sightings: [Sighting]) -> Bool {
+  any at in 0..sightings.size { @wins_ties_from(at, sightings.size, sightings) }
+}
+
+// The habit was seen at `at`, and each ending that followed the cue from then to `end` is rarer.
+pub spec fn Evidence.wins_ties_from(self, at: Int, end: Int, sightings: [Sighting]) -> Bool {
+  0 <= at < end <= sightings.size
+    and sightings[at].situation.shows(@habit.cue)
+    and sightings[at].ending == @habit.ending
+    and every later in at + 1..end {
+      if sightings[later].situation.shows(@habit.cue) {
+        times_followed(sightings, @habit.cue, sightings[later].ending) < @hits
+      }
+    }
+}
+
+// No ending of this cue has a higher hits / (seen + 2), or as high a one if the cue is plainer.
+pub spec fn Evidence.outweighs(self, cue: Cue, sightings: [Sighting]) -> Bool {
+  seen = sightings.count(sighting => sighting.situation.shows(cue))
+  every ending: Zone {
+    lead = @hits * (seen + 2) - times_followed(sightings, cue, ending) * (@seen + 2)
+    lead > 0 or (lead == 0 and @habit.cue.rank() <= cue.rank())
+  }
+}
+
+// The order in which cues win ties.
+pub spec fn Cue.rank(self) -> Int {
+  match self {
+    :anything => 0
+    :fake(_) => 1
+    :last_step(_) => 2
+    :run(_) => 3
+    :run_and_fake(_) => 4
+    :previous(_) => 5
+  }
+}
+
+pub spec fn times_followed(sightings: [Sighting], cue: Cue, ending: Zone) -> Int {
   sightings.count(sighting => sighting.situation.shows(cue) and sighting.ending == ending)
+}
+
+// Whatever a cue's usual ending doesn't beat, none of its other endings does.
+pub proof fn outweighs_every_ending(leader: Evidence, usual: Evidence, sightings: [Sighting]) {
+  require usual.is_true_of(sightings)
+  require leader.hits * (usual.seen + 2) >= usual.hits * (leader.seen + 2)
+  require leader.habit.cue.rank() <= usual.habit.cue.rank()
+  claim leader.outweighs(usual.habit.cue, sightings)
+
+  prove every ending: Zone {
+    times_followed(sightings, usual.habit.cue, ending) <= usual.hits
+  }
+}
+
+pub proof fn outweighs_a_new_cue(leader: Evidence, cue: Cue, sightings: [Sighting]) {
+  require leader.hits >= 1, sightings.all(sighting => not sighting.situation.shows(cue))
+  claim leader.outweighs(cue, sightings)
+}
+
+pub proof fn stronger_outweighs_too(
+  stronger: Evidence,
+  weaker: Evidence,
+  cue: Cue,
+  sightings: [Sighting],
+) {
+  require stronger.hits * (weaker.seen + 2) > weaker.hits * (stronger.seen + 2)
+  require weaker.outweighs(cue, sightings)
+  claim stronger.outweighs(cue, sightings)
 }

@@ -1,7 +1,7 @@
 // The goalkeeper. He's never given an Aim, only an Approach and the endings of earlier shots.
 import ./approach { Approach }
 import ./goal { Zone }
-import ./habit { Evidence, Sighting, Situation }
+import ./habit { Cue, Evidence, Sighting, Situation }
 
 pub const memory_size = 8
 
@@ -35,6 +35,14 @@ pub fn Keeper.choose_dive(self, approach: Approach) -> Dive {
     result.zone == evidence.habit.ending
       and @situation(approach).shows(evidence.habit.cue)
       and evidence.is_true_of(@memory)
+      and evidence.is_latest_of_ties(@memory)
+  }
+
+  // He weighs every cue that's on show, and acts on the strongest.
+  claim if result.evidence is some(evidence) {
+    every cue: Cue {
+      if @situation(approach).shows(cue) { evidence.outweighs(cue, @memory) }
+    }
   }
 
   evidence = @strongest_evidence(@situation(approach))
@@ -43,10 +51,54 @@ pub fn Keeper.choose_dive(self, approach: Approach) -> Dive {
 }
 
 fn Keeper.strongest_evidence(self, situation: Situation) -> Evidence? {
+  claim (result is none) == @memory.is_empty()
+  claim if result is some(found) {
+    situation.shows(found.habit.cue)
+      and found.is_true_of(@memory)
+      and found.is_latest_of_ties(@memory)
+  }
+
+  claim if result is some(found) {
+    every cue: Cue {
+      if situation.shows(cue) { found.outweighs(cue, @memory) }
+    }
+  }
+
+  cues = situation.cues()
   var best: Evidence? = none
-  for cue in situation.cues() {
-    evidence = habit.usual_ending(@memory, cue) else continue
-    if best is some(leader) and not evidence.is_stronger_than(leader) { continue }
+  for at, cue in cues {
+    invariant (best is none) == (at == 0 or @memory.is_empty())
+    invariant if best is some(leader) {
+      situation.shows(leader.habit.cue)
+        and leader.is_true_of(@memory)
+        and leader.is_latest_of_ties(@memory)
+    }
+
+    invariant if best is some(leader) { leader.habit.cue.rank() <= cues[at - 1].rank() }
+    invariant if best is some(leader) {
+      every earlier in cues[..at] { leader.outweighs(earlier, @memory) }
+    }
+
+    evidence = habit.usual_ending(@memory, cue) else {
+      if best is some(leader) {
+        proof habit.outweighs_a_new_cue(leader, cue, @memory)
+      }
+
+      continue
+    }
+
+    if best is some(leader) and not evidence.is_stronger_than(leader) {
+      proof habit.outweighs_every_ending(leader, evidence, @memory)
+      continue
+    }
+
+    proof habit.outweighs_every_ending(evidence, evidence, @memory)
+    if best is some(leader) {
+      prove every earlier in cues[..at] { evidence.outweighs(earlier, @memory) } by {
+        habit.stronger_outweighs_too(evidence, leader, earlier, @memory)
+      }
+    }
+
     best = evidence
   }
 
