@@ -2,6 +2,7 @@
 import ./aim { Aim }
 import ./approach { Approach }
 import ./attempt { Attempt, End, Foul, Move }
+import ./habit { Sighting, Situation }
 import ./keeper { Dive, Keeper }
 
 pub const attempts_per_game = 20
@@ -21,6 +22,9 @@ pub type Game {
   pub readonly current: Attempt = Attempt.new(),
 }
   claim @records.size <= attempts_per_game
+
+  // What he counts is what really happened: the last eight shots on target, and nothing else.
+  claim @keeper.memory == shots_on_target(@records).last_items(8)
 
 pub fn Game.new() -> Game { Game {} }
 
@@ -111,4 +115,14 @@ pub fn Record.is_goal(self) -> Bool {
   claim if @outcome is :cancelled(_) { not result }
 
   @outcome is :thrown(shot) and shot.verdict() is :goal
+}
+
+// Each ball that crossed the line, with its approach and where the one before it went.
+pub spec fn shots_on_target(records: [Record]) -> [Sighting] {
+  latest = records.last() else return []
+  earlier = shots_on_target(records[..records.size - 1])
+  :thrown(shot) = latest.outcome else return earlier
+  ending = shot.aim.ending() else return earlier
+  situation = Situation { approach: latest.approach, previous: earlier.last()?.ending }
+  earlier + [Sighting { situation, ending }]
 }

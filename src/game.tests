@@ -59,3 +59,14 @@ test "the dive is the same wherever the shot is aimed" (
   other = last_dive(game_after(history + [Plan { ..plan, finish: :shoot, adjustments: other_aim }]))
   expect dive is not none and dive == other
 }
+
+test "a foul or a wide ball neither pushes a shot out of his memory, nor counts as the previous one" {
+  miss = each(
+    Plan { finish: :fourth_step },
+    Plan { finish: :land },
+    Plan { adjustments: [:shift(:left), :spin(:left)] },
+  )
+
+  shots = List.filled(8, fake_left_shoot_right)
+  expect game_after(shots + [miss, Plan {}]).keeper == game_after(shots + [Plan {}]).keeper
+}

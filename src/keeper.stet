@@ -38,6 +38,14 @@ pub fn Keeper.choose_dive(self, approach: Approach) -> Dive {
       and evidence.is_latest_of_ties(@memory)
   }
 
+  // His guess is high, toward the fake or else the last step.
+  claim if result.evidence is none {
+    result.zone.height is :high and match approach.fake {
+      some(direction) => result.zone.side == direction.side
+      none => approach.steps.is_empty() or result.zone.side == approach.steps.last()
+    }
+  }
+
   // He weighs every cue that's on show, and acts on the strongest.
   claim if result.evidence is some(evidence) {
     every cue: Cue {
