@@ -124,7 +124,7 @@ pub spec fn App.follows_press_in_play(self, was: App, button: Button, now: Durat
     @screen is :playing
       and @game.records == was.game.records
       and @game.keeper == was.game.keeper
-      and carries_on(before, button, @game.current)
+      and carries_on(before, button, now, @game.current)
   }
 }
 
@@ -140,12 +140,13 @@ pub spec fn App.has_just_ended(self, was: App, now: Duration) -> Bool {
 
 // On the ground each arrow is a step, and Space jumps once there's been one. In the air only the
 // first fake shows, and nothing puts off the landing.
-pub spec fn carries_on(before: Attempt, button: Button, after: Attempt) -> Bool {
+pub spec fn carries_on(before: Attempt, button: Button, now: Duration, after: Attempt) -> Bool {
   if before.jump is none {
     steps = before.approach.steps
     after.approach.steps == (if step_of(button) is some(side) { steps + [side] } else { steps })
       and after.approach.fake == before.approach.fake
       and (after.jump is not none) == (button is :action and steps.size > 0)
+      and (if after.jump is some(jump) { jump.is_fair_from(now) } else { true })
   } else {
     fake: Direction? = if button is :fake(direction) { direction } else { none }
     after.approach.steps == before.approach.steps

@@ -22,6 +22,9 @@ pub type Attempt {
   pub readonly last_step_at: Duration = 0s,
   pub readonly jump: Jump? = none,
 }
+  // No more than three timings add lift, which is what limits a jump.
+  claim @timings.size
+    == if @jump is none { max(@approach.steps.size - 1, 0) } else { @approach.steps.size }
 
 pub fn Attempt.new() -> Attempt { Attempt {} }
 
@@ -38,7 +41,8 @@ pub fn Attempt.play(edit self, move: Move, now: Duration) -> End? {
     else => old @approach.steps
   }
 
-  // Nothing puts off the landing.
+  // Every jump leaves time to shoot and then comes down, and nothing puts off the landing.
+  claim if old @jump is none and @jump is some(jump) { jump.is_fair_from(now) }
   claim if old @jump is not none { @jump == old @jump }
 
   // The only fake that he ever sees is the first that's made in the air.
@@ -59,6 +63,8 @@ pub fn Attempt.play(edit self, move: Move, now: Duration) -> End? {
 }
 
 fn Attempt.play_on_ground(edit self, move: Move, now: Duration) -> End? {
+  proved require @jump is none
+
   match move {
     :step(_) if @approach.steps.size == max_steps => return :cancelled(:fourth_step)
     :step(side) => {
@@ -103,4 +109,8 @@ pub spec fn Attempt.can_fake(self, now: Duration) -> Bool {
 
 pub spec fn Attempt.has_landed(self, now: Duration) -> Bool {
   @jump is some(jump) and now >= jump.lands
+}
+
+pub spec fn Jump.is_fair_from(self, now: Duration) -> Bool {
+  @takes_off == now and now + 900ms <= @lands <= now + 2250ms
 }

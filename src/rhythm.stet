@@ -22,6 +22,8 @@ pub fn judge(since_last_step: Duration) -> Timing {
 }
 
 pub fn hang_time(timings: [Timing]) -> Duration {
+  claim if timings.size <= 3 { 900ms <= result <= 2250ms }
+
   var total = shortest_hang
   for timing in timings { total += timing.lift }
   total
