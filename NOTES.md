@@ -24,5 +24,5 @@
 - He stops a ball in the zone that he dives for. He also stops one above or below it unless it spins, and one next to it at the same height unless you faked.
 - The report blames a habit for a save on the side that the habit sent him to. A save at a sideways stretch, a lucky first guess, a wide ball and the two fouls are listed apart.
 - A result stays for at least 900 ms, so a late Space can't skip it.
-- In a window that's too small the game takes no moves, but a jump still comes down.
+- In a window that's too small the game takes no moves, but a jump still comes down, and a result's 900 ms still pass.
 - Nothing is saved. Each game has a new keeper.

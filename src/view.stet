@@ -14,6 +14,11 @@ const screen_rows = 24
 pub fn show(edit state: App) {
   if ui.is_pressed(:char('q')) or ui.is_pressed(:char('Q')) { ui.quit() }
 
+  // This is outside the test of the window's size, so that a jump comes down even if it's hidden.
+  if state.screen is :playing | :replay(_) and ui.every("frame", frame_time) {
+    state.tick(ui.elapsed())
+  }
+
   ui.with_size((columns, rows) => {
     if columns < screen_columns or rows < screen_rows {
       return ui.text(
@@ -33,7 +38,6 @@ fn show_screen(edit state: App, now: Duration) {
       ui.canvas((edit frame) => intro_screen.draw(edit frame))
     }
     :playing | :replay(_) => {
-      if ui.every("frame", frame_time) { state.tick(now) }
       take_buttons(edit state, now)
       ui.canvas((edit frame) => play_screen.draw(edit frame, state, now))
     }
