@@ -32,6 +32,9 @@ pub fn show(edit state: App) {
 }
 
 fn show_screen(edit state: App, now: Duration) {
+  // A new game is only offered at full time.
+  claim before App.rematch() { (old state.game.records).size == 20 }
+
   match state.screen {
     :intro => {
       take_buttons(edit state, now)
@@ -51,11 +54,20 @@ fn show_screen(edit state: App, now: Duration) {
 }
 
 fn take_buttons(edit state: App, now: Duration) {
-  ui.intercept_keys(event => {
-    :key(key, :plain) = event else return false
-    state.press(button_for(key) else return false, now)
-    true
-  })
+  ui.intercept_keys(event => take_key(edit state, event, now))
+}
+
+// Returns false, and leaves the event to others, if it isn't one of the game's keys.
+fn take_key(edit state: App, event: tui.Event, now: Duration) -> Bool {
+  claim if event is :key(key, :plain) and listed_button(key) is some(button) {
+    result and state.follows_press(old state, button, now)
+  } else {
+    not result and state == old state
+  }
+
+  :key(key, :plain) = event else return false
+  state.press(button_for(key) else return false, now)
+  true
 }
 
 fn button_for(key: tui.Key) -> Button? {
@@ -69,6 +81,25 @@ fn button_for(key: tui.Key) -> Button? {
     :char('f' | 'F') => :fake(:right)
     :char('c' | 'C') => :spin(:left)
     :char('v' | 'V') => :spin(:right)
+    else => none
+  }
+}
+
+// The keys as README.md lists them. This judges `button_for`, so keep the two apart.
+spec fn listed_button(key: tui.Key) -> Button? {
+  match key {
+    :char(letter) => match letter.lower_ascii() {
+      ' ' => :action
+      'd' => :fake(:left)
+      'f' => :fake(:right)
+      'c' => :spin(:left)
+      'v' => :spin(:right)
+      else => none
+    }
+    :left => :left
+    :right => :right
+    :up => :up
+    :down => :down
     else => none
   }
 }

@@ -89,6 +89,15 @@ test "the attacker lands with no key pressed, and a late shot doesn't dismiss th
   expect screen.contains("LANDED WITH THE BALL!") and screen.contains("19 to go")
 }
 
+test "Enter doesn't start again during an attempt or its result" {
+  var player = Player.new()
+  _ = player.press(up.repeat(4), wait: 1s)
+  _ = player.press(each("", " ", " {up}", " {up} "))
+  before = copy player.state
+  _ = player.press("\r")
+  expect player.state == before
+}
+
 test "q quits in the middle of a jump" {
   var player = Player.new()
   player.run_and_jump()
