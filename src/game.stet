@@ -107,12 +107,27 @@ fn Game.outcome(self, end: End) -> Outcome {
 }
 
 pub fn Shot.verdict(self) -> Verdict {
+  // A ball on target scores unless it's in his zone, or one away and without the trick that beats
+  // that.
+  claim match @aim.ending() {
+    none => result is :wide
+    some(ending) => {
+      across = (ending.side.offset - @dive.zone.side.offset).abs()
+      is_level = ending.height == @dive.zone.height
+      is_reached = ending == @dive.zone
+        or (across == 0 and @aim.flight is not :bounce(some(_)))
+        or (across == 1 and is_level and not @dive.is_off_balance)
+      result == if is_reached { :saved } else { :goal }
+    }
+  }
+
   ending = @aim.ending() else return :wide
   if @dive.stops(ending, has_spin: @aim.spin() is not none) { :saved } else { :goal }
 }
 
 pub fn Record.is_goal(self) -> Bool {
   claim if @outcome is :cancelled(_) { not result }
+  claim if @outcome is :thrown(shot) { result == (shot.verdict() is :goal) }
 
   @outcome is :thrown(shot) and shot.verdict() is :goal
 }

@@ -38,6 +38,8 @@ pub fn Keeper.choose_dive(self, approach: Approach) -> Dive {
       and evidence.is_latest_of_ties(@memory)
   }
 
+  claim result.is_off_balance == (approach.fake is not none)
+
   // His guess is high, toward the fake or else the last step.
   claim if result.evidence is none {
     result.zone.height is :high and match approach.fake {

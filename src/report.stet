@@ -24,6 +24,22 @@ pub fn cause_of(record: Record) -> Cause? {
       and shot.dive.evidence?.habit == blamed
   }
 
+  // Each cause is given exactly when it's what happened.
+  claim match record.outcome {
+    :cancelled(foul) => result == :foul(foul)
+    :thrown(shot) => match shot.aim.ending() {
+      none => result == :wide
+      some(_) if record.is_goal() => result is none
+      some(ending) if ending.side != shot.dive.zone.side =>
+        result == :stretch and not shot.dive.is_off_balance
+      some(_) => if shot.dive.evidence is none {
+        result == :guess
+      } else {
+        result is some(:habit(_))
+      }
+    }
+  }
+
   match record.outcome {
     :cancelled(foul) => :foul(foul)
     :thrown(shot) => match shot.verdict() {
