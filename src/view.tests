@@ -147,6 +147,18 @@ test "the notebook shows a run as it's seen, and its ending once the ball has ar
   expect player.press("", wait: 300ms).contains("← ↑ →  →   low middle")
 }
 
+test "the notebook lists his last eight shots on target, oldest first" {
+  var player = Player.new()
+  _ = player.press("{left} {left} ", wait: 1s)
+  expect player.screen().lines()[4].ends_with("←      -   high left")
+  _ = player.press(" {right} f{right} ", wait: 1s)
+  for _ in 0..7 { _ = player.press(" {up}{up} d{down} ", wait: 1s) }
+
+  lines = player.screen().lines().map(line => "{line}")
+  expect lines[4].ends_with("→      →   high right")
+  expect lines[5..12].all(line => line.ends_with("↑ ↑    ←   low middle"))
+}
+
 test "a window that's too small takes no steps, and a large one has the game in its middle" {
   var player = Player.new()
   player.session.resize(each((79, 24), (80, 23)))

@@ -1,0 +1,37 @@
+import ./approach { Approach }
+import ./habit { Evidence }
+
+const low_left = Zone { side: :left, height: :low }
+const high_right = Zone { side: :right, height: :high }
+
+test "each cue is put in words of its own" {
+  (cue, said) = each(
+    (Cue.anything, "given the choice,"),
+    (:fake(none), "with no fake,"),
+    (:fake(:right), "after a fake right,"),
+    (:last_step(:left), "after a last step ←,"),
+    (:run([:left, :middle, :right]), "after running ← ↑ →,"),
+    (:run_and_fake(Approach { steps: [:right] }), "after → and no fake,"),
+    (
+      :run_and_fake(Approach { steps: [:right, :middle], fake: :left }),
+      "after → ↑ and a fake left,",
+    ),
+    (:previous(high_right), "after a shot high right,"),
+  )
+
+  expect tendency(Habit { cue, ending: low_left }) == "{said} you go low left"
+}
+
+test "he quotes the hits, and then the times that he saw the cue" {
+  evidence = Evidence { habit: Habit { cue: :fake(:right), ending: low_left }, hits: 3, seen: 5 }
+  expect reasoning(Dive { zone: low_left, evidence, is_off_balance: true })
+    == "His read: after a fake right, you go low left (3 of 5)."
+}
+
+test cause {
+  :guess              => "he made a lucky first guess"
+  :stretch            => "you didn't fake, so he could stretch across"
+  :wide               => "your spin took the ball wide"
+  :foul(:fourth_step) => "you took a fourth step"
+  :foul(:landed)      => "you landed with the ball"
+}
