@@ -63,6 +63,8 @@ pub fn usual_ending(sightings: [Sighting], cue: Cue) -> Evidence? {
   spec var best_at = 0
   for at, sighting in sightings {
     invariant if best is some(leader) { leader.wins_ties_from(best_at, at, sightings) }
+
+    // No ending that has been looked at is commoner than the leader's.
     invariant every earlier in sightings[..at] {
       if earlier.situation.shows(cue) {
         best is some(leader) and times_followed(sightings, cue, earlier.ending) <= leader.hits
@@ -153,15 +155,6 @@ pub proof fn outweighs_every_ending(leader: Evidence, usual: Evidence, sightings
   require leader.hits * (usual.seen + 2) >= usual.hits * (leader.seen + 2)
   require leader.habit.cue.rank() <= usual.habit.cue.rank()
   claim leader.outweighs(usual.habit.cue, sightings)
-
-  prove every ending: Zone {
-    times_followed(sightings, usual.habit.cue, ending) <= usual.hits
-  }
-}
-
-pub proof fn outweighs_a_new_cue(leader: Evidence, cue: Cue, sightings: [Sighting]) {
-  require leader.hits >= 1, sightings.all(sighting => not sighting.situation.shows(cue))
-  claim leader.outweighs(cue, sightings)
 }
 
 pub proof fn stronger_outweighs_too(

@@ -89,14 +89,7 @@ fn Keeper.strongest_evidence(self, situation: Situation) -> Evidence? {
       every earlier in cues[..at] { leader.outweighs(earlier, @memory) }
     }
 
-    evidence = habit.usual_ending(@memory, cue) else {
-      if best is some(leader) {
-        proof habit.outweighs_a_new_cue(leader, cue, @memory)
-      }
-
-      continue
-    }
-
+    evidence = habit.usual_ending(@memory, cue) else continue
     if best is some(leader) and not evidence.is_stronger_than(leader) {
       proof habit.outweighs_every_ending(leader, evidence, @memory)
       continue
