@@ -31,7 +31,11 @@ pub type App { pub readonly game: Game = Game.new(), pub readonly screen: Screen
       or (@screen is :replay(replay) and @game.records == old @game.records + [replay.record])
   }
 
-pub fn App.new() -> App { App {} }
+pub fn App.new() -> App {
+  claim result.game == Game.new()
+
+  App {}
+}
 
 // A new game against a keeper who remembers nothing.
 pub fn App.rematch() -> App {

@@ -26,7 +26,11 @@ pub type Attempt {
   claim @timings.size
     == if @jump is none { max(@approach.steps.size - 1, 0) } else { @approach.steps.size }
 
-pub fn Attempt.new() -> Attempt { Attempt {} }
+pub fn Attempt.new() -> Attempt {
+  claim result.approach.steps.is_empty() and result.approach.fake is none and result.jump is none
+
+  Attempt {}
+}
 
 // Returns how the attempt ended, if this move ended it. A move that doesn't suit the moment, such
 // as a fake on the ground, does nothing.

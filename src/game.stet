@@ -26,7 +26,11 @@ pub type Game {
   // What he counts is what really happened: the last eight shots on target, and nothing else.
   claim @keeper.memory == shots_on_target(@records).last_items(8)
 
-pub fn Game.new() -> Game { Game {} }
+pub fn Game.new() -> Game {
+  claim result.records.is_empty() and result.current == Attempt.new()
+
+  Game {}
+}
 
 pub fn Game.is_over(self) -> Bool { @records.size == attempts_per_game }
 
