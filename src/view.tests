@@ -65,6 +65,14 @@ test "each key in the air does what the screen says" {
   expect player.press(keys, wait: 1s).contains(result)
 }
 
+test "an aim key that arrives in two pieces isn't a fake" {
+  (start, rest) = each(("\x1b", "[D"), ("\x1b[", "D"))
+  var player = Player.new()
+  player.run_and_jump()
+  _ = player.press(start, wait: 100ms)
+  expect player.press("{rest} ", wait: 1s).contains("You went high left. He went high middle")
+}
+
 test "the score doesn't give away a ball that's still on its way" {
   var player = Player.new()
   player.run_and_jump()
