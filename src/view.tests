@@ -222,6 +222,53 @@ test "any keys at any pace leave a game that can be drawn" (presses: List<(Press
   }
 }
 
+// Keys that a terminal sends as several bytes: the arrows in both forms, an arrow with Shift, End,
+// F2 and Delete.
+const long_keys: List<Text> = [
+  left,
+  right,
+  up,
+  down,
+  "\x1bOD",
+  "\x1bOC",
+  "\x1b[1;2D",
+  "\x1b[F",
+  "\x1bOQ",
+  "\x1b[3~",
+]
+
+// Before any step, after the third, in the air, and with a result on show.
+const moments: List<Text> = ["", up.repeat(3), "{up} ", "{up}  "]
+
+// The library waits a second for the rest of a key, except after its first and second bytes.
+test "a key does the same however its bytes are held up, and so does the next" {
+  key = long_keys[each(0..long_keys.size)]
+  (first_cut, last_cut) = each((1, 1), (1, 2), (2, 2))
+  moment = moments[each(0..moments.size)]
+
+  var direct = Player.new(), lagging = Player.new()
+  _ = direct.press(moment, wait: 200ms)
+  _ = direct.press("{key}D")
+
+  _ = lagging.press(moment)
+  _ = lagging.press(key[..first_cut], wait: 100ms)
+  _ = lagging.press(key[first_cut..last_cut], wait: 100ms)
+  _ = lagging.press("{key[last_cut..]}D")
+  expect lagging.state == direct.state and not lagging.session.has_quit()
+}
+
+test "a slip of the finger onto Esc, [ or O doesn't change the next key" {
+  slips: List<Text> = each(["\x1b"], ["["], ["O"], ["\x1b", "x", "["])
+  key = each(left, " ", "d", "D", "C")
+
+  var careful = Player.new(), clumsy = Player.new()
+  _ = careful.press("{up} {key}")
+  _ = clumsy.press("{up} ")
+  for slip in slips { _ = clumsy.press(slip) }
+  _ = clumsy.press(key)
+  expect clumsy.state == careful.state
+}
+
 // A pause is a whole number of frames, so that the referee knows when a landing is noticed.
 type Frames = Int where 1 <= it <= 40
 
