@@ -48,6 +48,6 @@ What counts as the same cue is defined by `Situation.shows`. The keeper's list o
 | goal, aim, approach, rhythm, attempt | One attempt, and what's visible or hidden in it |
 | habit, keeper | Cues, counts and the dive |
 | game, report | Twenty attempts, and why each was lost |
-| app, view, main | Which screen is showing, the keys and the terminal |
+| app, view, key_joiner, main | Which screen is showing, the keys and the terminal |
 | intro_screen, play_screen, report_screen, meter, notebook, words, styles | The screens and their text |
 | picture, court, figure, scene | The drawing of the court |

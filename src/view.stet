@@ -1,8 +1,10 @@
 // The keys, and which screen to draw.
+import bytes
 import extra/term_ui as ui
 import extra/tui
 import ./app { App, Button }
 import ./intro_screen
+import ./key_joiner { KeyJoiner }
 import ./play_screen
 import ./report_screen
 
@@ -54,7 +56,16 @@ fn show_screen(edit state: App, now: Duration) {
 }
 
 fn take_buttons(edit state: App, now: Duration) {
-  ui.intercept_keys(event => take_key(edit state, event, now))
+  ui.with_state(
+    "keys",
+    "game",
+    KeyJoiner.idle,
+    bytes.try_decode<KeyJoiner>,
+    bytes.encode_to<KeyJoiner>,
+    (edit joiner) => {
+      ui.intercept_keys(event => take_key(edit state, joiner.join(event) else return true, now))
+    },
+  )
 }
 
 // Returns false, and leaves the event to others, if it isn't one of the game's keys.
