@@ -35,3 +35,10 @@ test "it says so if there's no terminal" {
   Terminal.attached = false
   expect main() == 1 and Log.lines.any(line => line.contains("can't use the terminal"))
 }
+
+test "it says so if its input is a pipe or a file" {
+  run_as_written()
+  Terminal.has_piped_input = true
+  Stdin.after(1s, "q")
+  expect main() == 1 and Log.lines.any(line => line.contains("standard input is redirected"))
+}
