@@ -32,6 +32,10 @@ fn run_on_screen(edit app: App) -> ui.Ending {
 
 fn main() -> u8 {
   _ = cli.read<Options>("keeper") catch e { return cli.report(e) }
+  if not Terminal.is_terminal(:input) {
+    return io.report(1, "keeper: can't use the terminal: standard input is redirected")
+  }
+
   var app = App.new()
   ending = run_on_screen(edit app) catch e {
     return io.report(1, "keeper: can't use the terminal: {e}")

@@ -42,3 +42,8 @@ test "it says so if its input is a pipe or a file" {
   Stdin.after(1s, "q")
   expect main() == 1 and Log.lines.any(line => line.contains("standard input is redirected"))
 }
+
+test "it says so if its output is a pipe or a file" {
+  Terminal.has_piped_output = true
+  expect main() == 1 and Log.lines.any(line => line.contains("can't use the terminal"))
+}
