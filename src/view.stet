@@ -34,8 +34,10 @@ pub fn show(edit state: App) {
 }
 
 fn show_screen(edit state: App, now: Duration) {
-  // A new game is only offered at full time.
-  claim before App.rematch() { (old state.game.records).size == 20 }
+  // A new game is only offered at full time, and can't skip the report.
+  claim before App.rematch() {
+    (old state.game.records).size == 20 and old state.screen is :report
+  }
 
   match state.screen {
     :intro => {

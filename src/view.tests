@@ -110,6 +110,13 @@ test "Enter doesn't start again during an attempt or its result" {
   expect player.state == before
 }
 
+test "Enter doesn't skip the report while the last result is on show" {
+  var player = Player.new()
+  for _ in 0..20 { _ = player.press(" {up.repeat(4)}", wait: 1s) }
+  expect player.press("\r").contains("TOO MANY STEPS!")
+  expect player.press(" ").contains("FULL TIME")
+}
+
 test "q quits in the middle of a jump" {
   var player = Player.new()
   player.run_and_jump()
