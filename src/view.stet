@@ -1,5 +1,4 @@
 // The keys, and which screen to draw.
-import bytes
 import extra/term_ui as ui
 import extra/tui
 import ./app { App, Button }
@@ -58,16 +57,9 @@ fn show_screen(edit state: App, now: Duration) {
 }
 
 fn take_buttons(edit state: App, now: Duration) {
-  ui.with_state(
-    "keys",
-    "game",
-    KeyJoiner.idle,
-    bytes.try_decode<KeyJoiner>,
-    bytes.encode_to<KeyJoiner>,
-    (edit joiner) => {
-      ui.intercept_keys(event => take_key(edit state, joiner.join(event) else return true, now))
-    },
-  )
+  ui.with_state("keys", "", KeyJoiner.idle, key_joiner.decode, key_joiner.encode, (edit joiner) => {
+    ui.intercept_keys(event => take_key(edit state, joiner.join(event) else return true, now))
+  })
 }
 
 // Returns false, and leaves the event to others, if it isn't one of the game's keys.
