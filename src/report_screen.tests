@@ -19,6 +19,16 @@ test "a game of fouls blames no habit, and lists every shot" {
   expect text.contains("20 you took a fourth step") and text.contains("19, 20")
 }
 
+test "only habits are listed as habits" (plans: [Plan; 20]) {
+  played = game_after(plans)
+  var session = ui.Session.new((80, 40))
+  (above, below) = screen(edit session, played).cut_text("Other lost shots")
+  for loss in report.losses(played.records) {
+    section = if loss.cause is :habit(_) { above } else { below else "" }
+    expect section.contains(words.cause(loss.cause))
+  }
+}
+
 test "the screen has each lost shot once, beside its cause and their number" (plans: [Plan; 20]) {
   played = game_after(plans)
   var session = ui.Session.new((80, 40))

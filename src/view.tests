@@ -141,6 +141,33 @@ test "after twenty attempts the report shows the goals and the habits, until Ent
   expect player.press("\r").contains("20 to go") and player.state.game == Game.new()
 }
 
+test "the longest reports can be read to the end in the smallest window" {
+  // Nearly every one of these is lost to a different habit. A v stands for ↓.
+  attempts = "< d<v |^ d> |> f>v |< < |^  |^ d>v |> d> |^ v |< <v |> > |< f>v |< <v |^ d>v |^ f> "
+    + "|> d>v |> <v |> d> |^ > |^ f>v |> f< "
+
+  var player = Player.new()
+  for keys in attempts.split('|') {
+    typed = keys.replace("<", left).replace("^", up).replace(">", right).replace("v", down)
+    _ = player.press(typed, wait: 1s)
+    _ = player.press(" ")
+  }
+
+  expect player.screen().contains("FULL TIME") and not player.screen().contains("Other lost shots")
+  expect player.press(down.repeat(10)).contains("he made a lucky first guess")
+  expect player.press(up.repeat(10)).contains("The habits that gave you away")
+}
+
+test "the score marks each goal, each save and each other loss" {
+  var player = Player.new()
+  for keys in ["{up} d{right} ", "{up} d{right} ", "{up} {right}v ", up.repeat(4)] {
+    _ = player.press(keys, wait: 1s)
+    _ = player.press(" ")
+  }
+
+  expect player.screen().lines()[0].contains("●x--· ····· ····· ·····        Goals 1   16 to go")
+}
+
 test "the marker is in the middle of the track on the beat, and each press is graded" {
   var player = Player.new()
   expect player.press(up, wait: 500ms).contains("░▒▒▒▒█▒▒▒▒░")
