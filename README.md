@@ -26,18 +26,18 @@ These hold for any keys at any times.
 - **He never peeks.** The dive is worked out from only his memory, your steps and your fake. Only a step or a fake key adds to what he sees of an attempt, so aiming, spinning and the passing of time don't. Two attackers who differ only in their aim and spin meet the same dive.
 - **His memory is true.** It's exactly this game's last eight shots on target, each with its approach and where the one before it went. A foul or a wide ball leaves it alone.
 - **He learns.** Once he has seen a shot on target, he weighs every cue that you're showing, and dives for the ending with the highest hits / (times seen + 2). Ties go to the plainer cue, and then to the latest ending. The counts that come with the dive are true. Until then he goes high, toward your fake or else your last step.
-- **The two fouls.** On the ground ←, ↑ and → each take a step, and the fourth cancels the shot. A jump lasts from 900 to 2,250 ms, and the first frame or game key from the moment of landing cancels the shot. Each counts as exactly one attempt. Nothing else cancels one, and Space in the air always shoots.
+- **The two fouls.** On the ground ←, ↑ and → each take a step, and the fourth cancels the shot. A jump lasts from 900 to 2,250 ms by the game's clock, and the first frame or game key from the moment of landing cancels the shot. Each counts as exactly one attempt. Nothing else cancels one, and Space in the air always shoots.
 - **Goals.** A ball on target scores unless it's in the zone that he dives for, above or below it without spin, or beside it without a fake.
-- **Twenty attempts.** Full time comes after exactly twenty, and an attempt that's over never changes. No key dismisses a result in its first 900 ms, and after that Space does.
+- **Twenty attempts.** Full time comes after exactly twenty, and an attempt that's over never changes. No key moves on within 900 ms of the throw or the foul, and after that Space does.
 - **The report** has each attempt once: as a goal, or under what lost it. It blames a habit exactly when he saved a ball on the side that the habit sent him to.
 
 ## Where the proofs stop
-They begin where one key reaches `take_key` in src/view.stet, or one frame reaches `App.tick`, and they end at the game's state and the report's list. They're about calls that return, so they don't rule out a panic. Bounds and overflow are checked at run time wherever the compiler can't rule them out.
+They begin where one key reaches `take_key` in src/view.stet, or one frame reaches `App.tick`, and they end at the game's state and the report's list. They're about calls that return, so they don't rule out a panic. Bounds and overflow are checked at run time wherever the compiler can't rule them out. A panic, even in the drawing, would undo the key that led to it.
 
 What counts as the same cue is defined by `Situation.shows`. The keeper's list of cues is proved to agree with it, but that these are the cues in NOTES.md is only tested.
 
 ## What's only tested
-- That every key and frame is delivered with the right time, that a window that's too small takes no moves while a jump still comes down, how the keys move the aim, and how much lift the beat earns. The whole view is compared with a plain referee (src/referee.tests), on generated input and over whole games.
+- That every key and frame is delivered with the right time, that a key whose bytes arrive apart is put back together, that a window that's too small takes no moves while a jump still comes down, how the keys move the aim, and how much lift the beat earns. The whole view is compared with a plain referee (src/referee.tests), on generated input and over whole games.
 - The meaning of each cue, by examples and against a plain model.
 - All that's drawn or put into words, including the counts that he quotes, his notebook, the score, and the report's rows and their order. These have examples and generated input.
 - Starting, quitting and putting the terminal back. One script plays the built program on a terminal.
