@@ -25,7 +25,8 @@ A fourth step, or landing with the ball, cancels the shot and costs an attempt. 
 These hold for any keys at any times.
 - **He never peeks.** The dive is worked out from only his memory, your steps and your fake. Only a step or a fake key adds to what he sees of an attempt, so aiming, spinning and the passing of time don't. Two attackers who differ only in their aim and spin meet the same dive.
 - **His memory is true.** It's exactly this game's last eight shots on target, each with its approach and where the one before it went. A foul or a wide ball leaves it alone.
-- **He learns.** Once he has seen a shot on target, he weighs every cue that you're showing, and dives for the ending with the highest hits / (times seen + 2). Ties go to the plainer cue, and then to the latest ending. The counts that come with the dive are true. Until then he goes high, toward your fake or else your last step.
+- **He learns.** Once he has seen a shot on target, he weighs every cue that you're showing, and dives for the ending with the highest hits / (times seen + 2), unless a telltale overrules it. Ties go to the plainer cue, and then to the latest ending. The counts that come with the dive are true. Until then he goes high, toward your fake or else your last step.
+- **He notices a telltale.** A cue that you're showing is *sure* if he remembers it at least twice, always with the same ending. He follows the sure cue that he has seen most often, or the plainer in a tie, exactly when it points to another ending than the one above. So if all the sure cues agree on an ending, he dives for it.
 - **The two fouls.** On the ground ←, ↑ and → each take a step, and the fourth cancels the shot. A jump lasts from 900 to 2,250 ms by the game's clock, and the first frame or game key from the moment of landing cancels the shot. Each counts as exactly one attempt. Nothing else cancels one, and Space in the air always shoots.
 - **Goals.** A ball on target scores unless it's in the zone that he dives for, above or below it without spin, or beside it without a fake.
 - **Twenty attempts.** Full time comes after exactly twenty, and an attempt that's over never changes. No key moves on within 900 ms of the throw or the foul, and after that Space does.

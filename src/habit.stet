@@ -95,6 +95,9 @@ pub fn Evidence.is_stronger_than(self, other: Evidence) -> Bool {
   @hits * (other.seen + 2) > other.hits * (@seen + 2)
 }
 
+// The cue has come up at least twice, and has had the same ending every time.
+pub fn Evidence.is_sure(self) -> Bool { @seen >= 2 and @hits == @seen }
+
 // The counts are right, and no other ending has followed the cue more often.
 pub spec fn Evidence.is_true_of(self, sightings: [Sighting]) -> Bool {
   @seen == sightings.count(sighting => sighting.situation.shows(@habit.cue))
@@ -133,6 +136,25 @@ pub spec fn Evidence.outweighs(self, cue: Cue, sightings: [Sighting]) -> Bool {
   }
 }
 
+// The cue is on show, it has come up at least twice, and it had this ending every time.
+pub spec fn Habit.is_sure_in(self, situation: Situation, sightings: [Sighting]) -> Bool {
+  situation.shows(@cue) and times_seen(sightings, @cue) >= 2 and every sighting in sightings {
+    if sighting.situation.shows(@cue) { sighting.ending == @ending }
+  }
+}
+
+// It's sure, and no other sure cue has come up more often, or as often if that one is plainer.
+pub spec fn Habit.is_best_sure_in(self, situation: Situation, sightings: [Sighting]) -> Bool {
+  @is_sure_in(situation, sightings) and every other: Habit {
+    if other.is_sure_in(situation, sightings) { @cue.is_as_familiar_as(other.cue, sightings) }
+  }
+}
+
+pub spec fn Cue.is_as_familiar_as(self, other: Cue, sightings: [Sighting]) -> Bool {
+  lead = times_seen(sightings, self) - times_seen(sightings, other)
+  lead > 0 or (lead == 0 and @rank() <= other.rank())
+}
+
 // The order in which cues win ties.
 pub spec fn Cue.rank(self) -> Int {
   match self {
@@ -143,6 +165,10 @@ pub spec fn Cue.rank(self) -> Int {
     :run_and_fake(_) => 4
     :previous(_) => 5
   }
+}
+
+pub spec fn times_seen(sightings: [Sighting], cue: Cue) -> Int {
+  sightings.count(sighting => sighting.situation.shows(cue))
 }
 
 pub spec fn times_followed(sightings: [Sighting], cue: Cue, ending: Zone) -> Int {

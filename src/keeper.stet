@@ -1,7 +1,7 @@
 // The goalkeeper. He's never given an Aim, only an Approach and the endings of earlier shots.
 import ./approach { Approach }
 import ./goal { Zone }
-import ./habit { Cue, Evidence, Sighting, Situation }
+import ./habit { Cue, Evidence, Habit, Sighting, Situation }
 
 pub const memory_size = 8
 
@@ -48,16 +48,71 @@ pub fn Keeper.choose_dive(self, approach: Approach) -> Dive {
     }
   }
 
-  // He weighs every cue that's on show, and acts on the strongest.
-  claim if result.evidence is some(evidence) {
-    every cue: Cue {
-      if @situation(approach).shows(cue) { evidence.outweighs(cue, @memory) }
+  // He acts on the strongest cue that's on show, unless the best sure one points somewhere else.
+  spec now = @situation(approach)
+  claim if result.evidence is some(evidence) and @strongest_evidence(now) is some(strongest) {
+    is_overruled = any sure: Habit {
+      sure.is_best_sure_in(now, @memory) and sure.ending != strongest.habit.ending
     }
+
+    if is_overruled { evidence.habit.is_best_sure_in(now, @memory) } else { evidence == strongest }
   }
 
-  evidence = @strongest_evidence(@situation(approach))
+  // A telltale never goes unnoticed: if all the sure cues agree on an ending, he dives for it.
+  claim every sure: Habit {
+    is_undisputed = every other: Habit {
+      if other.is_sure_in(now, @memory) { other.ending == sure.ending }
+    }
+
+    if sure.is_sure_in(now, @memory) and is_undisputed { result.zone == sure.ending }
+  }
+
+  evidence = @deciding_evidence(@situation(approach))
   zone = evidence?.habit.ending else guess(approach)
   Dive { zone, evidence, is_off_balance: approach.fake is not none }
+}
+
+fn Keeper.deciding_evidence(self, situation: Situation) -> Evidence? {
+  strongest = try @strongest_evidence(situation)
+  sure = @best_sure_evidence(situation) else return strongest
+  if sure.habit.ending == strongest.habit.ending { strongest } else { sure }
+}
+
+// Of the sure cues, this is the one that he has seen most often. The plainer one wins a tie.
+fn Keeper.best_sure_evidence(self, situation: Situation) -> Evidence? {
+  claim if result is none {
+    every other: Habit { not other.is_sure_in(situation, @memory) }
+  }
+
+  claim if result is some(found) {
+    found.habit.is_best_sure_in(situation, @memory)
+      and found.is_true_of(@memory)
+      and found.is_latest_of_ties(@memory)
+  }
+
+  cues = situation.cues()
+  var best: Evidence? = none
+  for at, cue in cues {
+    invariant if best is some(leader) {
+      leader.habit.is_sure_in(situation, @memory)
+        and leader.is_true_of(@memory)
+        and leader.is_latest_of_ties(@memory)
+    }
+
+    invariant if best is some(leader) { at > 0 and leader.habit.cue.rank() <= cues[at - 1].rank() }
+    invariant every other: Habit {
+      if cues[..at].has(other.cue) and other.is_sure_in(situation, @memory) {
+        best is some(leader) and leader.habit.cue.is_as_familiar_as(other.cue, @memory)
+      }
+    }
+
+    evidence = habit.usual_ending(@memory, cue) else continue
+    if not evidence.is_sure() { continue }
+    if best is some(leader) and leader.seen >= evidence.seen { continue }
+    best = evidence
+  }
+
+  best
 }
 
 fn Keeper.strongest_evidence(self, situation: Situation) -> Evidence? {

@@ -1,5 +1,6 @@
+import random
 import ./goal { Direction, Side }
-import ./habit { Cue, Habit }
+import ./habit { Cue }
 
 const high_left = Zone { side: :left, height: :high }
 const low_left = Zone { side: :left, height: :low }
@@ -88,31 +89,98 @@ test "a fake and spin each shorten his reach" {
   expect not steady.stops(low_left, has_spin: true)
 }
 
-test "no cue that's on show has stronger evidence than the one he picks" (
-  shots: List<(Approach, Zone)>,
-  approach: Approach,
-) {
-  keeper = after_seeing(shots)
-  chosen = keeper.choose_dive(approach).evidence else return
-  strength = F64(chosen.hits) / F64(chosen.seen + 2)
+test "a telltale overrules a favourite corner once he has seen it twice" {
+  usual = List.filled(6, (straight(:left), high_right))
+  telltale = (straight(:right), low_left)
+  expect habit_read(after_seeing(usual + [telltale]), straight(:right))
+    == Habit { cue: :anything, ending: high_right }
+  expect after_seeing(usual + [telltale, telltale]).choose_dive(straight(:right)).evidence
+    == Evidence { habit: Habit { cue: :fake(:right), ending: low_left }, hits: 2, seen: 2 }
+}
 
-  // This works from the shots themselves, and shares no counting with the keeper.
+test "of two sure cues he follows the one seen more often, or else the plainer" {
+  by_fake = List.filled(2, (straight(:right), low_left))
+  by_step = (run(:left, :left), low_middle)
+  usual = (straight(), high_right)
+  both = run(:right, :left, fake: :right)
+  expect habit_read(after_seeing(List.filled(4, usual) + by_fake + [by_step, by_step]), both)
+    == Habit { cue: :fake(:right), ending: low_left }
+  expect habit_read(after_seeing(List.filled(3, usual) + by_fake + List.filled(3, by_step)), both)
+    == Habit { cue: :last_step(:left), ending: low_middle }
+}
+
+// A plain model of his read. It works from the shots themselves, and shares no counting with the
+// keeper. This lists every ending of every cue, in the order in which they win ties.
+fn model_counts(shots: [(Approach, Zone)], approach: Approach) -> List<Evidence> {
   remembered = List.filled_by(shots.size, at => at).filter(at => at >= shots.size - 8)
-  for kind in 0..6 {
+  previous = shots.last()?.1
+  cues: List<Cue?> = [
+    :anything,
+    :fake(approach.fake),
+    approach.steps.last().map(side => Cue.last_step(side)),
+    :run(approach.steps),
+    :run_and_fake(approach),
+    previous.map(zone => Cue.previous(zone)),
+  ]
+
+  var counts = List<Evidence>()
+  for kind, shown in cues {
+    cue = shown else continue
     alike = remembered.filter(at => {
       past = shots[at].0
       match kind {
         0 => true
         1 => past.fake == approach.fake
-        2 => past.steps.last() is not none and past.steps.last() == approach.steps.last()
+        2 => past.steps.last() == approach.steps.last()
         3 => past.steps == approach.steps
         4 => past == approach
-        else => at > 0 and shots[at - 1].1 == shots[shots.size - 1].1
+        else => at > 0 and shots[at - 1].1 == previous
       }
     })
 
-    for zone in zones {
-      expect F64(alike.count(at => shots[at].1 == zone)) / F64(alike.size + 2) <= strength
+    for ending in alike.reversed().map(at => shots[at].1) {
+      hits = alike.count(at => shots[at].1 == ending)
+      counts.push(Evidence { habit: Habit { cue: copy cue, ending }, hits, seen: alike.size })
     }
   }
+
+  counts
+}
+
+// Returns whether a sure cue overruled the strongest.
+fn expect_model_read(shots: [(Approach, Zone)], approach: Approach) -> Bool {
+  counts = model_counts(shots, approach)
+  strongest = counts.sorted_by(one => -F64(one.hits) / F64(one.seen + 2)).first()
+  sure = counts.filter(one => one.seen > 1 and one.hits == one.seen)
+  best_sure = sure.sorted_by(one => -one.seen).first()
+  is_overruled = best_sure is not none and best_sure?.habit.ending != strongest?.habit.ending
+
+  dive = after_seeing(shots).choose_dive(approach)
+  expect dive.evidence == if is_overruled { best_sure } else { strongest }
+  expect shots.is_empty() or dive.zone == dive.evidence?.habit.ending
+  is_overruled
+}
+
+test "he reads any shot as a plain model does" (shots: List<(Approach, Zone)>, approach: Approach) {
+  _ = expect_model_read(shots, approach)
+}
+
+// Generated shots are too varied to make many cues sure.
+test "he reads a player with a few habits as a plain model does" {
+  var rng = random.new(each(1, 2, 3)), shots = List<(Approach, Zone)>(), overruled = 0
+  for _ in 0..600 {
+    fake: Direction? = if rng.below(3) == 0 { none } else { Direction.all[rng.below(2)] }
+    approach = run(Side.all[rng.below(2)], Side.all[rng.below(3)], fake)
+    if expect_model_read(shots, approach) { overruled += 1 }
+    ending = match (fake, approach.steps.last()) {
+      _ if rng.below(10) == 0 => zones[rng.below(6)]
+      (some(:right), some(:left | :middle)) => low_left
+      (_, some(:left)) => low_right
+      else => high_right
+    }
+
+    shots.push((approach, ending))
+  }
+
+  expect overruled >= 20
 }

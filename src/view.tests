@@ -52,6 +52,66 @@ test "a fake one way and a shot the other scores, and then he's ready for it" {
   expect second.contains("His read: given the choice, you go high right (1 of 1).")
 }
 
+// Whole attempts. The first ends high right, and the second low left.
+const favourite = "{right}{right}{right} d{right} "
+const telltale = "{left}{left}{left} f{left}{down} "
+
+// Plays these attempts and goes on from each. Returns the two lines that gave each one's result.
+fn Player.play(edit self, attempts: [Text]) -> List<Text> {
+  var results = List<Text>()
+  for keys in attempts {
+    results.push(@press(keys, wait: 1s).lines()[21..23].map(line => line.trim()).join(" "))
+    _ = @press(" ")
+  }
+
+  results
+}
+
+test "a telltale on every fourth shot scores twice, and is then saved and reported" {
+  var player = Player.new()
+  results = player.play(List.filled_by(20, at => if at % 4 == 3 { telltale } else { favourite }))
+  for shot in [4, 8] { expect results[shot - 1].starts_with("GOAL!") }
+  for shot in [12, 16, 20] {
+    expect results[shot - 1]
+      == "SAVED! You went low left, and so did he. "
+        + "His read: after a fake right, you go low left (2 of 2)."
+  }
+
+  screen = player.screen()
+  expect screen.contains("You scored 3 of 20.") and not screen.contains("*")
+  expect screen.lines().any(line => {
+    line.contains("3 after a fake right, you go low left") and line.ends_with("shots 12, 16, 20")
+  })
+}
+
+test "breaking a telltale scores, and it's then no longer sure" {
+  broken = "{left}{left}{left} f "
+  var player = Player.new()
+  results = player.play(List.filled(5, favourite) + [telltale, telltale, broken, telltale])
+  expect results[7]
+    == "GOAL! You went high middle. He went low left. "
+      + "His read: after a fake right, you go low left (2 of 2)."
+  expect results[8]
+    == "GOAL! You went low left. He went high right. "
+      + "His read: given the choice, you go high right (5 of 8)."
+}
+
+test "when the sure cues disagree, the one seen most often wins" {
+  mixed = "{left}{left}{left} d{right} "
+  var player = Player.new()
+  expect player.play(List.filled(5, favourite) + [telltale, telltale, mixed])[7]
+    == "SAVED! You went high right, and so did he. "
+      + "His read: after a fake left, you go high right (5 of 5)."
+}
+
+test "a sure cue that agrees with the strongest isn't the one that he quotes" {
+  high_left = "{right}{right}{right} d{left} "
+  one_step = "{up} f{right} "
+  var player = Player.new()
+  results = player.play(List.filled(4, favourite) + [high_left, one_step, one_step, one_step])
+  expect results[7].ends_with("His read: given the choice, you go high right (6 of 7).")
+}
+
 test "each key in the air does what the screen says" {
   (keys, result) = each(
     ("f{left}{down} ", "GOAL! You went low left. He went high right."),
