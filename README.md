@@ -1,6 +1,6 @@
 # The Keeper Remembers
 
-A handball game for the terminal. You have twenty shots against a goalkeeper who counts how your last eight shots on target ended, and dives for the ending that usually follows what he sees you doing. Teach him a habit, and then break it. At full time you see your goals, and the habits that gave the other shots away.
+A handball game for the terminal. You have twenty shots against a goalkeeper who counts how your last eight shots on target ended, and dives for the ending that usually follows what he sees you doing. Teach him a habit, and then break it. At full time you see your goals, and the habits that gave the other shots away. A star marks a shot where he had your side, and stretched to the other height.
 
     stet build
     tmp/main
@@ -30,7 +30,7 @@ These hold for any keys at any times.
 - **The two fouls.** On the ground ←, ↑ and → each take a step, and the fourth cancels the shot. A jump lasts from 900 to 2,250 ms by the game's clock, and the first frame or game key from the moment of landing cancels the shot. Each counts as exactly one attempt. Nothing else cancels one, and Space in the air always shoots.
 - **Goals.** A ball on target scores unless it's in the zone that he dives for, above or below it without spin, or beside it without a fake.
 - **Twenty attempts.** Full time comes after exactly twenty, and an attempt that's over never changes. No key moves on within 900 ms of the throw or the foul, and after that Space does.
-- **The report** has each attempt once: as a goal, or under what lost it. It blames a habit exactly when he saved a ball on the side that the habit sent him to.
+- **The report** has each attempt once: as a goal, or under what lost it. It blames a habit exactly when he saved a ball on the side that the habit sent him to. A shot earns a star exactly when it's blamed on a habit and didn't end where that habit says.
 
 ## Where the proofs stop
 They begin where one key reaches `take_key` in src/view.stet, or one frame reaches `App.tick`, and they end at the game's state and the report's list. They're about calls that return, so they don't rule out a panic. Bounds and overflow are checked at run time wherever the compiler can't rule them out. A panic, even in the drawing, would undo the key that led to it.
@@ -40,7 +40,7 @@ What counts as the same cue is defined by `Situation.shows`. The keeper's list o
 ## What's only tested
 - That every key and frame is delivered with the right time, that a key whose bytes arrive apart is put back together, that a window that's too small takes no moves while a jump still comes down, how the keys move the aim, and how much lift the beat earns. The whole view is compared with a plain referee (src/referee.tests), on generated input and over whole games.
 - The meaning of each cue, by examples and against a plain model.
-- All that's drawn or put into words, including the counts that he quotes, his notebook, the score, and the report's rows and their order. These have examples and generated input.
+- All that's drawn or put into words, including the counts that he quotes, his notebook, the score, and the report's rows, their order, the stars on them and the line that explains a star. These have examples and generated input.
 - Starting, quitting and putting the terminal back. One script plays the built program on a terminal.
 
 ## The code

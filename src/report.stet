@@ -55,6 +55,28 @@ fn cause_of_save(shot: Shot) -> Cause {
   if shot.dive.evidence is some(evidence) { :habit(evidence.habit) } else { :guess }
 }
 
+// Whether the shot is blamed on a habit, though it didn't end where that habit says.
+pub fn has_star(record: Record) -> Bool {
+  claim match (cause_of(record), record.outcome) {
+    (some(:habit(blamed)), :thrown(shot)) => result == (shot.aim.ending() != blamed.ending)
+    else => not result
+  }
+
+  // What the report says of a star is true: he had the side, and saved it at the other height.
+  claim if result and record.outcome is :thrown(shot) {
+    if shot.dive.zone == shot.dive.evidence?.habit.ending {
+      shot.verdict() is :saved
+        and shot.aim.ending() is some(ending)
+        and ending.side == shot.dive.zone.side
+        and ending.height != shot.dive.zone.height
+    }
+  }
+
+  cause_of(record) is some(:habit(blamed))
+    and record.outcome is :thrown(shot)
+    and shot.aim.ending() != blamed.ending
+}
+
 // Groups the lost attempts by cause, with the costliest first.
 pub fn losses(records: [Record]) -> List<Loss> {
   claim result.sum(loss => loss.attempts.size) + records.count(record => record.is_goal())

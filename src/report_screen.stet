@@ -1,7 +1,7 @@
 // The screen after the last attempt: the goals, and what gave the other shots away.
 import extra/term_ui as ui
 import extra/tui { Run }
-import ./game { Game, attempts_per_game }
+import ./game { Game, Record, attempts_per_game }
 import ./play_screen
 import ./report { Loss }
 import ./styles
@@ -17,7 +17,7 @@ pub fn show(played: Game) {
       },
       Run { text: words.rating(played.goals()) },
     ])
-    ui.scroll("losses", () => show_losses(report.losses(played.records)))
+    ui.scroll("losses", () => show_losses(played.records))
   })
 
   ui.canvas(height: :fixed(1), (edit frame) => {
@@ -25,28 +25,33 @@ pub fn show(played: Game) {
   })
 }
 
-fn show_losses(losses: [Loss]) {
+fn show_losses(records: [Record]) {
+  losses = report.losses(records)
   habits = losses.filter(loss => loss.cause is :habit(_))
   others = losses.filter(loss => loss.cause is not :habit(_))
   ui.column(gap: 1, () => {
     if habits.is_empty() {
       ui.label("No habit gave a shot away.", style: styles.title)
     } else {
-      show_section("The habits that gave you away", habits)
+      show_section("The habits that gave you away", habits, records)
     }
 
-    if not others.is_empty() { show_section("Other lost shots", others) }
+    if records.any(record => report.has_star(record)) {
+      ui.label(words.star_note, style: styles.muted)
+    }
+
+    if not others.is_empty() { show_section("Other lost shots", others, records) }
   })
 }
 
-fn show_section(title: Str, losses: [Loss]) {
+fn show_section(title: Str, losses: [Loss], records: [Record]) {
   ui.column(() => {
     ui.label(title, style: styles.title)
     for loss in losses {
       ui.row(gap: 1, () => {
         ui.label("{loss.attempts.size}", style: styles.bad, align: :right, width: :fixed(3))
         ui.label(words.cause(loss.cause), width: :fixed(50))
-        ui.text(words.shot_numbers(loss.attempts), style: styles.muted, width: :fill)
+        ui.text(words.shot_numbers(loss.attempts, records), style: styles.muted, width: :fill)
       })
     }
   })

@@ -43,7 +43,11 @@ test "the screen has each lost shot once, beside its cause and their number" (pl
     }
 
     if chars.size <= 56 { continue }
-    shots = text_of(chars[56..]).replace(",", " ").words().filter_map(word => word.to_int())
+    shots = text_of(chars[56..])
+      .replace(",", " ")
+      .replace("*", "")
+      .words()
+      .filter_map(word => word.to_int())
     rows[rows.size - 1].2.append(shots)
   }
 
@@ -56,6 +60,63 @@ test "the screen has each lost shot once, beside its cause and their number" (pl
       expect report.cause_of(played.records[shot - 1]).map(cause => words.cause(cause)) == said
     }
   }
+}
+
+const star_line = "* He had your side, and stretched to the other height."
+const high_right = Plan { fake: :left, adjustments: [:shift(:right)] }
+const low_right = Plan { fake: :left, adjustments: [:shift(:right), :lower] }
+
+// The report's words, without the spaces and line breaks that lay them out.
+fn report_words(plans: [Plan]) -> Text {
+  var session = ui.Session.new((80, 40))
+  screen(edit session, game_after(plans)).words().list().join(" ")
+}
+
+test "a low ball that he saves from a high dive stays on its habit's row, with a star" {
+  text = report_words(List.filled_by(20, at => if at is 2 | 5 { low_right } else { high_right }))
+  expect text.contains("You scored 1 of 20.")
+  expect text.contains(
+    "The habits that gave you away 19 given the choice, you go high right shots 2, 3*, 4, 5, 6*, "
+      + "7, 8, 9, 10, 11, 12, 13, 14, 15, 16, 17, 18, 19, 20 {star_line} Enter"
+  )
+}
+
+test "a high ball that he saves from a low dive has a star, explained above the other shots" {
+  expect report_words([low_right, high_right, Plan { finish: :land }])
+    .contains("you go low right shot 2* {star_line} Other lost shots")
+}
+
+test "a lucky guess or a sideways stretch has no star, and nor has a ball that spun to him" {
+  guessed = Plan { ..low_right, fake: :right }
+  spun = Plan { fake: :left, adjustments: [:spin(:right)] }
+  text = report_words([guessed, spun, Plan { adjustments: [:lower] }])
+  expect text.contains("you go low right shot 2 Other lost shots")
+  expect text.contains("guess shot 1") and text.contains("stretch across shot 3")
+  expect not text.contains("*")
+}
+
+test "a shot has a star exactly when it didn't end where its row says" (plans: [Plan; 20]) {
+  played = game_after(plans)
+  var session = ui.Session.new((80, 40))
+  text = screen(edit session, played)
+
+  var said = Text(), stars = 0
+  for line in text.lines()[3..39] {
+    chars = line.char_list()
+    if chars.size <= 56 { continue }
+    if not text_of(chars[..56]).is_blank() { said = text_of(chars[5..55]).trim() }
+    for word in text_of(chars[56..]).replace(",", " ").words() {
+      number = word.trim_suffix("*").to_int() else continue
+      is_elsewhere = said.cut_text("you go ").1 is some(zone)
+        and played.records[number - 1].outcome is :thrown(shot)
+        and shot.aim.ending().map(ending => words.zone(ending)) != zone
+      expect word.ends_with("*") == is_elsewhere
+      if is_elsewhere { stars += 1 }
+    }
+  }
+
+  notes = if stars > 0 { 1 } else { 0 }
+  expect text.count(star_line) == notes and text.count("*") == stars + notes
 }
 
 fn text_of(chars: [Char]) -> Text { chars.map(char => "{char}").join("") }

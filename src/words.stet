@@ -83,11 +83,17 @@ pub fn cause(reason: Cause) -> Text {
   }
 }
 
-// As in "shots 3, 8", for the positions 2 and 7.
-pub fn shot_numbers(attempts: [Size]) -> Text {
-  numbers = attempts.map(at => "{at + 1}").join(", ")
+// As in "shots 3, 8*", for the positions 2 and 7 in `records`.
+pub fn shot_numbers(attempts: [Size], records: [Record]) -> Text {
+  numbers = attempts.map(at => "{at + 1}{star(records[at])}").join(", ")
   if attempts.size == 1 { "shot {numbers}" } else { "shots {numbers}" }
 }
+
+fn star(record: Record) -> Str {
+  if report.has_star(record) { "*" } else { "" }
+}
+
+pub const star_note = "* He had your side, and stretched to the other height."
 
 pub table rating(goals: Size) -> Str {
   0..=4   => "He'll sleep well tonight."
