@@ -19,6 +19,8 @@ It needs a window of at least 80 by 24, and looks best with 256 colors.
 | At full time | Enter | Play a new keeper. |
 | Any time | Q | Quit. |
 
+You can keep Shift held through an attempt, since the arrows and the letters work the same with it. An arrow with Ctrl or Alt does nothing.
+
 A fourth step, or landing with the ball, cancels the shot and costs an attempt. He sees your steps and your fake, but never your aim or your spin.
 
 ## What's proved
@@ -28,6 +30,7 @@ These hold for any keys at any times.
 - **He learns.** Once he has seen a shot on target, he weighs every cue that you're showing, and dives for the ending with the highest hits / (times seen + 2), unless a telltale overrules it. Ties go to the plainer cue, and then to the latest ending. The counts that come with the dive are true. Until then he goes high, toward your fake or else your last step.
 - **He notices a telltale.** A cue that you're showing is *sure* if he remembers it at least twice, always with the same ending. He follows the sure cue that he has seen most often, or the plainer in a tie, exactly when it points to another ending than the one above. So if all the sure cues agree on an ending, he dives for it.
 - **The two fouls.** On the ground ←, ↑ and → each take a step, and the fourth cancels the shot. A jump lasts from 900 to 2,250 ms by the game's clock, and the first frame or game key from the moment of landing cancels the shot. Each counts as exactly one attempt. Nothing else cancels one, and Space in the air always shoots.
+- **Shift.** An arrow with Shift presses the same button as the plain arrow, and a key with Ctrl or Alt changes nothing in an attempt.
 - **Goals.** A ball on target scores unless it's in the zone that he dives for, above or below it without spin, or beside it without a fake.
 - **Twenty attempts.** Full time comes after exactly twenty, and an attempt that's over never changes. No key moves on within 900 ms of the throw or the foul, and after that Space does.
 - **The report** has each attempt once: as a goal, or under what lost it. It blames a habit exactly when he saved a ball on the side that the habit sent him to. A shot earns a star exactly when it's blamed on a habit and didn't end where that habit says.

@@ -5,33 +5,41 @@
 // would be shown where the attacker is aiming.
 import extra/tui { Event }
 
-// How much of a long key has arrived. `opened` is after Esc and [, or Esc and O.
-pub type KeyJoiner = idle | escaped | opened | in_parameters
+// `pending` is as much of a long key as has arrived. It's an Esc, then [ or O, and then any
+// parameters, such as the "1;2" that stands for Shift.
+pub type KeyJoiner { pending: Text = "" }
+
+pub fn KeyJoiner.new() -> KeyJoiner { KeyJoiner {} }
 
 // For `ui.with_state`. With a line for Bytes, a release would treat this as saved data.
-pub fn encode(joiner: KeyJoiner, edit out: List<u8>) { out.extend(joiner.name) }
-pub fn decode(kept: [u8]) -> KeyJoiner? { KeyJoiner.from_name(try kept.utf8()) }
+pub fn encode(joiner: KeyJoiner, edit out: List<u8>) { out.extend(joiner.pending) }
+pub fn decode(kept: [u8]) -> KeyJoiner? { KeyJoiner { pending: try kept.utf8() } }
 
-// Returns the event to act on, or none if this one ends a long key that isn't a plain arrow. The
-// earlier pieces are passed on as they are, since the game has no use for them.
+// Returns the event to act on, or none if this one ends a long key that isn't an arrow. The earlier
+// pieces are passed on as they are, since the game has no use for them.
 pub fn KeyJoiner.join(edit self, event: Event) -> Event? {
-  match (replace(edit self, :idle), event) {
-    (_, :key(:escape, :plain)) => self = :escaped
-    (:escaped, :key(:char('[' | 'O'), :plain)) | (_, :key(:char('[' | 'O'), :alt)) => self = :opened
-    (:opened | :in_parameters, :key(:char('0'..='9' | ';'), :plain)) => self = :in_parameters
-    (:opened, :key(:char(last), :plain)) if arrow_ending_in(last) is some(arrow) =>
-      return :key(arrow, :plain)
-    (:opened | :in_parameters, :key(:char('A'..='Z'), :plain)) => return none
+  start = replace(edit @pending, "")
+  is_opened = start.size >= 2
+  match event {
+    :key(:escape, :plain) => @pending = "\x1b"
+    :key(:char(opener), :plain) if opener is '[' | 'O' and start == "\x1b" =>
+      @pending = "\x1b{opener}"
+    :key(:char(opener), :alt) if opener is '[' | 'O' => @pending = "\x1b{opener}"
+    :key(:char(next), :plain) if is_opened and next is '0'..='9' | ';' => @pending = "{start}{next}"
+
+    // rxvt ends an arrow with a small letter if Shift or Ctrl is held.
+    :key(:char(last), :plain) if is_opened and last is 'A'..='Z' | 'a'..='d' =>
+      return arrow_sent_as("{start}{last}")
     else => {}
   }
 
   event
 }
 
-table arrow_ending_in(last: Char) -> tui.Key? {
-  'A'  => :up
-  'B'  => :down
-  'C'  => :right
-  'D'  => :left
-  else => none
+// The library reads the bytes, so that they mean just what they would have if they'd come at once.
+fn arrow_sent_as(bytes: [u8]) -> Event? {
+  var parser = tui.InputParser.new(bytes.size)
+  parser.push(bytes)
+  whole = try parser.next()
+  if whole is :key(:left | :right | :up | :down, _) { whole } else { none }
 }

@@ -57,43 +57,52 @@ fn show_screen(edit state: App, now: Duration) {
 }
 
 fn take_buttons(edit state: App, now: Duration) {
-  ui.with_state("keys", "", KeyJoiner.idle, key_joiner.decode, key_joiner.encode, (edit joiner) => {
-    ui.intercept_keys(event => take_key(edit state, joiner.join(event) else return true, now))
-  })
+  ui.with_state(
+    "keys",
+    "",
+    KeyJoiner.new(),
+    key_joiner.decode,
+    key_joiner.encode,
+    (edit joiner) => {
+      ui.intercept_keys(event => take_key(edit state, joiner.join(event) else return true, now))
+    },
+  )
 }
 
 // Returns false, and leaves the event to others, if it isn't one of the game's keys.
 fn take_key(edit state: App, event: tui.Event, now: Duration) -> Bool {
-  claim if event is :key(key, :plain) and listed_button(key) is some(button) {
+  claim if event is :key(key, mods) and listed_button(key, mods) is some(button) {
     result and state.follows_press(old state, button, now)
   } else {
     not result and state == old state
   }
 
-  :key(key, :plain) = event else return false
-  state.press(button_for(key) else return false, now)
+  :key(key, mods) = event else return false
+  state.press(button_for(key, mods) else return false, now)
   true
 }
 
-fn button_for(key: tui.Key) -> Button? {
-  match key {
-    :left => :left
-    :right => :right
-    :up => :up
-    :down => :down
-    :char(' ') => :action
-    :char('d' | 'D') => :fake(:left)
-    :char('f' | 'F') => :fake(:right)
-    :char('c' | 'C') => :spin(:left)
-    :char('v' | 'V') => :spin(:right)
+// A capital letter includes its Shift, so it arrives as `:plain`.
+fn button_for(key: tui.Key, mods: tui.Mods) -> Button? {
+  match (key, mods) {
+    (:left, :plain | :shift) => :left
+    (:right, :plain | :shift) => :right
+    (:up, :plain | :shift) => :up
+    (:down, :plain | :shift) => :down
+    (:char(' '), :plain) => :action
+    (:char('d' | 'D'), :plain) => :fake(:left)
+    (:char('f' | 'F'), :plain) => :fake(:right)
+    (:char('c' | 'C'), :plain) => :spin(:left)
+    (:char('v' | 'V'), :plain) => :spin(:right)
     else => none
   }
 }
 
 // The keys as README.md lists them. This judges `button_for`, so keep the two apart.
-spec fn listed_button(key: tui.Key) -> Button? {
+spec fn listed_button(key: tui.Key, mods: tui.Mods) -> Button? {
+  if mods.has_ctrl or mods.has_alt or mods.has_super { return none }
   match key {
-    :char(letter) => match letter.lower_ascii() {
+    :char(letter) if not mods.has_shift => match letter.lower_ascii() {
       ' ' => :action
       'd' => :fake(:left)
       'f' => :fake(:right)

@@ -10,6 +10,9 @@ const left = "\x1b[D"
 const right = "\x1b[C"
 const up = "\x1b[A"
 const down = "\x1b[B"
+const shift_left = "\x1b[1;2D"
+const shift_right = "\x1b[1;2C"
+const shift_up = "\x1b[1;2A"
 
 type Player { state: App, session: ui.Session }
 
@@ -31,6 +34,13 @@ fn Player.press(edit self, keys: Str, wait: Duration = 0s) -> Text {
   _ = @screen()
   @session.advance(wait)
   @screen()
+}
+
+// Sends the key a byte at a time, 100 ms apart.
+fn Player.trickle(edit self, key: Str) {
+  for at in 0..key.size {
+    _ = @press(key[at..at + 1], wait: if at + 1 < key.size { 100ms } else { 0s })
+  }
 }
 
 fn Player.run_and_jump(edit self) {
@@ -149,6 +159,22 @@ test "any arrow that steps is a foul after any three" {
   var player = Player.new()
   _ = player.press(each(left, up, right).repeat(3))
   screen = player.press(each(left, up, right))
+  expect screen.contains("TOO MANY STEPS!") and screen.contains("19 to go")
+}
+
+test "a player who holds Shift can step, fake and aim, even if the keys come a byte at a time" {
+  is_lagging = each(false, true)
+  var player = Player.new()
+  for key in [shift_left, " ", "D", shift_right] {
+    if is_lagging { player.trickle(key) } else { _ = player.press(key) }
+  }
+
+  expect player.press(" ", wait: 1s).contains("GOAL! You went high right. He went high left.")
+}
+
+test "a fourth step with Shift is a foul" {
+  var player = Player.new()
+  screen = player.press("{shift_left}{shift_up}{shift_right}{shift_left}")
   expect screen.contains("TOO MANY STEPS!") and screen.contains("19 to go")
 }
 
@@ -316,8 +342,8 @@ test "any keys at any pace leave a game that can be drawn" (presses: List<(Press
   }
 }
 
-// Keys that a terminal sends as several bytes: the arrows in both forms, an arrow with Shift, End,
-// F2 and Delete.
+// Keys that a terminal sends as several bytes: the arrows in both forms, arrows with Shift or Ctrl
+// as xterm and rxvt send them, End, F2 and Delete.
 const long_keys: List<Text> = [
   left,
   right,
@@ -325,7 +351,10 @@ const long_keys: List<Text> = [
   down,
   "\x1bOD",
   "\x1bOC",
-  "\x1b[1;2D",
+  shift_left,
+  "\x1b[1;5D",
+  "\x1b[d",
+  "\x1bOd",
   "\x1b[F",
   "\x1bOQ",
   "\x1b[3~",
@@ -333,6 +362,24 @@ const long_keys: List<Text> = [
 
 // Before any step, after the third, in the air, and with a result on show.
 const moments: List<Text> = ["", up.repeat(3), "{up} ", "{up}  "]
+
+// After the semicolon, 2 is Shift, 3 is Alt and 5 is Ctrl, and 4, 6, 7 and 8 are mixes of those.
+test "an arrow with Shift is the plain arrow, and one with Ctrl or Alt does nothing" {
+  arrow = each("A", "B", "C", "D")
+  mods = each(2..9)
+  moment = each("", up.repeat(3), "{up} ", "{up} c")
+  key = "\x1b[1;{mods}{arrow}"
+
+  var plain = Player.new(), whole = Player.new(), lagging = Player.new()
+  _ = plain.press(moment, wait: 500ms)
+  if mods == 2 { _ = plain.press("\x1b[{arrow}") }
+
+  _ = whole.press(moment, wait: 500ms)
+  _ = whole.press(key)
+  _ = lagging.press(moment)
+  lagging.trickle(key)
+  expect whole.state == plain.state and lagging.state == plain.state
+}
 
 // The library waits a second for the rest of a key, except after its first and second bytes.
 test "a key does the same however its bytes are held up, and so does the next" {

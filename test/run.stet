@@ -38,6 +38,16 @@ fn main() {
   // A step and a jump, and then only the real clock.
   terminal.add(" \x1b[A ".bytes)
   wait_for(terminal, edit screen, "LANDED WITH THE BALL!")
+  wait_for(terminal, edit screen, "go on")
+
+  // A step with Shift, in three pieces. The library gives up on the Esc, and the game joins them.
+  terminal.add(" ".bytes)
+  for piece in ["\x1b", "[1;", "2D"] {
+    _ = tasks.sleep(100ms)
+    terminal.add(piece.bytes)
+  }
+
+  wait_for(terminal, edit screen, "Step again")
   terminal.add("q".bytes)
 
   // Read to the end, since it can't end while the terminal's buffer is full.
