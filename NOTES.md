@@ -28,4 +28,5 @@
 - Ctrl-Z stops the game's clock, even in the air.
 - During an attempt, an arrow with Shift does just what the plain arrow does. An arrow with Ctrl or Alt, with or without Shift, does nothing.
 - A key counts from when the game reads its last byte. An arrow whose bytes arrive apart is still that arrow, with or without Shift, but on a link too slow for the picture, keys are read late and a shot can miss the landing.
+- If an arrow with Shift, Ctrl or Alt stalls for over a second after three or more of its bytes came together, those are dropped and the rest is read as typing.
 - Nothing is saved. Each game has a new keeper.

@@ -5,7 +5,7 @@ A handball game for the terminal. You have twenty shots against a goalkeeper who
     stet build
     tmp/main
 
-It needs a window of at least 80 by 24, and looks best with 256 colors.
+It needs a window of at least 80 by 24, and looks best with 256 colors. On a very slow link, keys are read late, and a shot can be called a landing. If the link stalls for over a second in the middle of an arrow with Shift, Ctrl or Alt, its last letter can be read as a key of its own, such as a fake.
 
 | When | Keys | What they do |
 |-|-|-|
@@ -30,7 +30,7 @@ These hold for any keys at any times.
 - **He learns.** Once he has seen a shot on target, he weighs every cue that you're showing, and dives for the ending with the highest hits / (times seen + 2), unless a telltale overrules it. Ties go to the plainer cue, and then to the latest ending. The counts that come with the dive are true. Until then he goes high, toward your fake or else your last step.
 - **He notices a telltale.** A cue that you're showing is *sure* if he remembers it at least twice, always with the same ending. He follows the sure cue that he has seen most often, or the plainer in a tie, exactly when it points to another ending than the one above. So if all the sure cues agree on an ending, he dives for it.
 - **The two fouls.** On the ground ←, ↑ and → each take a step, and the fourth cancels the shot. A jump lasts from 900 to 2,250 ms by the game's clock, and the first frame or game key from the moment of landing cancels the shot. Each counts as exactly one attempt. Nothing else cancels one, and Space in the air always shoots.
-- **Shift.** An arrow with Shift presses the same button as the plain arrow, and a key with Ctrl or Alt changes nothing in an attempt.
+- **Shift.** During an attempt, an arrow with Shift does just what the plain arrow does, and an arrow with Ctrl or Alt does nothing.
 - **Goals.** A ball on target scores unless it's in the zone that he dives for, above or below it without spin, or beside it without a fake.
 - **Twenty attempts.** Full time comes after exactly twenty, and an attempt that's over never changes. No key moves on within 900 ms of the throw or the foul, and after that Space does.
 - **The report** has each attempt once: as a goal, or under what lost it. It blames a habit exactly when he saved a ball on the side that the habit sent him to. A shot earns a star exactly when it's blamed on a habit and didn't end where that habit says.
@@ -42,7 +42,7 @@ What counts as the same cue is defined by `Situation.shows`. The keeper's list o
 
 ## What's only tested
 - That every key and frame is delivered with the right time, that a key whose bytes arrive apart is put back together, that a window that's too small takes no moves while a jump still comes down, how the keys move the aim, and how much lift the beat earns. The whole view is compared with a plain referee (src/referee.tests), on generated input and over whole games.
-- The meaning of each cue, by examples and against a plain model.
+- The meaning of each cue, by examples and against a plain model of his whole read.
 - All that's drawn or put into words, including the counts that he quotes, his notebook, the score, and the report's rows, their order, the stars on them and the line that explains a star. These have examples and generated input.
 - Starting, quitting and putting the terminal back. One script plays the built program on a terminal.
 
