@@ -152,6 +152,7 @@ fn Keeper.strongest_evidence(self, situation: Situation) -> Evidence? {
 
     proof habit.outweighs_every_ending(evidence, evidence, @memory)
     if best is some(leader) {
+      // A cue that beats the leader also beats all that the leader did.
       prove every earlier in cues[..at] { evidence.outweighs(earlier, @memory) } by {
         habit.stronger_outweighs_too(evidence, leader, earlier, @memory)
       }
