@@ -1,12 +1,15 @@
 # Notes
 
 ## Rules that must always hold
-1. The keeper never peeks. His dive is the same wherever I aim and however I spin the ball.
-2. The keeper dives for the ending that has most often followed something he can see me doing now, and the counts that he quotes are true. If all the sure cues agree on an ending, he dives for it.
+1. No keeper ever peeks. His dive is the same wherever I aim and however I spin the ball.
+2. The keeper dives for the ending that has most often followed something he can see me doing now, and the counts that he quotes are true of his memory, scouted shots included. If all the sure cues agree on an ending, he dives for it.
 3. A fourth step always cancels my shot, and costs me exactly one attempt.
 4. Landing with the ball always cancels my shot, and costs me exactly one attempt. A shot that I release in the air is never cancelled.
 5. A game is twenty attempts, and nothing that I press later changes an earlier one.
 6. The final report accounts for each attempt once: as a goal, or under the thing that gave it away. A shot under a habit has a star exactly when it didn't end where that habit says.
+7. Only a finished game changes my record, and no saved best ever falls, even with two windows open or if the program is killed while saving.
+8. The Rookie is always open. The Cat and the Professor are each open exactly when my best against the keeper before is 14 or more.
+9. A file that can't be read as a record is never overwritten.
 
 ## Other rules
 - The beat is 500 ms after the previous step. A step or jump within 70 ms of it adds 450 ms in the air, and one within 160 ms adds 250 ms. A jump lasts 900 ms with none of those, and 2,250 ms at best.
@@ -21,7 +24,12 @@
 - A cue is *sure* if it's on show now, it's in his memory at least twice, and it had the same ending every time. The best sure cue is the one seen most often, and a tie goes to the earlier in the list. If it points to a different ending than the strongest cue, he dives for that ending and quotes the sure cue. Otherwise he follows and quotes the strongest.
 - With nothing to count, he goes high toward the fake, or else toward the last step. Nothing in the game is random.
 - He stops a ball in the zone that he dives for. He also stops one above or below it unless it spins, and one next to it at the same height unless you faked.
+- A run is *ragged* if it has fewer than three steps, or a step or jump marked early or late. After one, the Cat and the Professor reach as if there were neither fake nor spin. Spin still bends the ball, and they still see and count the fake.
+- A fake is *stale* if it's to a side that's already in the notebook three times or more. It doesn't throw the Professor off balance, but spin still beats him.
+- The Professor starts with the notebook that my last finished game ended with, against any keeper, and reads me as if that game had gone on. So twenty fouls against him leave it as it was, and against the others leave it empty. The Rookie and the Cat start empty.
+- HE SEES NOW shows "Ragged run" from the jump and "Stale fake" from the fake, if this keeper punishes them. The run, the fake and the warnings stay as they were through the attempt's result, even for a foul.
 - The report blames the habit that he quoted for a save on the side that it sent him to. A save at a sideways stretch, a lucky first guess, a wide ball and the two fouls are listed apart, and never get a star.
+- A sideways stretch despite a fake is listed as "your run was ragged, so he ignored the fake" or, if the run wasn't ragged, "he'd seen that fake too often". With no fake it's "you didn't fake, so he could stretch across", whatever the run.
 - A shot that he saved at the other height stays on its habit's row and in its count, with a star straight after its number. If any shot has a star, one line under the habits says "* He had your side, and stretched to the other height."
 - A result stays until at least 900 ms after the throw or the foul, so a late Space can't skip it. A thrown ball is in flight for the first 600 ms of that.
 - A window that's too small doesn't pause the game. It takes no moves, but a jump still comes down, and a result's 900 ms still pass.
@@ -29,4 +37,10 @@
 - During an attempt, an arrow with Shift does just what the plain arrow does. An arrow with Ctrl or Alt, with or without Shift, does nothing.
 - A key counts from when the game reads its last byte. An arrow whose bytes arrive apart is still that arrow, with or without Shift, but on a link too slow for the picture, keys are read late and a shot can miss the landing.
 - If an arrow with Shift, Ctrl or Alt stalls for over a second after three or more of its bytes came together, those are dropped and the rest is read as typing.
-- Nothing is saved. Each game has a new keeper.
+- The attacker, and the ball in his hand, are never drawn in the goal mouth.
+- The ladder's choice starts on the hardest open keeper. ↑ and ↓ move among the open ones without wrapping.
+- A game is finished, and saved, as its twentieth attempt ends, even if I quit before the report. A game with no goals is "Best 0".
+- The report says that a keeper is now open if this game scored 14 or more against the one before, and he was locked when it began.
+- A missing or empty record file is a fresh start. Any other file that can't be read as a record stops the program at the start, with its name on standard error and exit code 1.
+- If saving fails, the report says "Your record couldn't be saved.", and my progress lasts until I quit. The next finished game tries again, with all of it. Saving fails if the file's folder is missing, if the file is no longer a record, if there's neither a home folder nor `--record`, or if another window holds the file for 3 seconds.
+- Between games, a window picks up what other windows have saved, at each key. While its own last game is unsaved, it keeps that game's notebook.
