@@ -10,6 +10,7 @@ import ./goal { Side, Zone }
 import ./picture { Ink, Picture, Point, point }
 
 const stride_time = 180ms
+const drop_time = 200ms
 const dive_time = 400ms
 const rebound_time = 350ms
 const cheer_time = 2s
@@ -54,17 +55,18 @@ const low_right_dive = Pose {
   feet: [point(-4.0, 17.0), point(-3.0, 20.0)],
 }
 
-// An attacker's pose has (0, 0) between the feet. The ball is in the second hand.
+// An attacker's pose has (0, 0) between the feet. The ball is in the second hand. His height,
+// his run and his jump together have to fit on the floor below the goal line.
 const running = Pose {
-  head: point(0.0, -10.0),
-  hip: point(0.0, -4.0),
-  hands: [point(-4.0, -5.0), point(4.0, -6.0)],
+  head: point(0.0, -8.0),
+  hip: point(0.0, -3.0),
+  hands: [point(-4.0, -4.0), point(4.0, -5.0)],
   feet: [point(-2.0, 0.0), point(2.0, 0.0)],
 }
 
 const leaping = Pose {
   ..running,
-  hands: [point(-5.0, -7.0), point(4.0, -11.0)],
+  hands: [point(-5.0, -6.0), point(4.0, -9.0)],
   feet: [point(-1.0, 0.0), point(4.0, -2.0)],
 }
 
@@ -101,11 +103,7 @@ pub fn replayed(replay: Replay, now: Duration) -> Picture {
     }
   }
 
-  // The slow motion ends with the throw, so the attacker drops out of the way.
-  sped_up = replay.started + passed * 3
-  var attacker = attacker_pose(ended, sped_up)
-  attacker.hands[1] = attacker.hip.moved(3.0, 0.0)
-  draw_attacker(edit scene, attacker, ended, sped_up)
+  draw_attacker(edit scene, thrower_pose(ended, replay.started, passed), ended, now)
 
   rebound = progress(passed - app.flight_time, rebound_time)
   draw_ball(
@@ -149,7 +147,7 @@ fn resting_place(shot: Shot) -> Point {
   outward = (end.x - court.center) / court.side_width
   match shot.verdict() {
     :goal => point(end.x + 2.0 * outward, court.goal_line - 1.0)
-    :saved => point(end.x + 9.0 * outward - 5.0, court.goal_line + 5.0)
+    :saved => point(end.x + 9.0 * outward - 5.0, court.goal_line + 3.0)
     :wide => point(end.x + outward, court.goal_line)
   }
 }
@@ -181,21 +179,29 @@ fn attacker_pose(current: Attempt, now: Duration) -> Pose {
   }
 
   flown = share_flown(jump, now)
-  peak = 1.0 + 1.5 * (jump.lands - jump.takes_off).float_seconds()
+  peak = 0.75 + (jump.lands - jump.takes_off).float_seconds()
   height = peak * 4.0 * flown * (1.0 - flown)
   var pose = if flown < 1.0 { leaping } else { running }
   if current.approach.fake is some(direction) and flown < 1.0 {
-    pose.hands[1] = point(7.0 * F64(direction.side.offset), -10.0)
+    pose.hands[1] = point(7.0 * F64(direction.side.offset), -8.0)
   }
 
   pose.moved(ground.x, ground.y - height)
 }
 
+// The slow motion ends with the throw, so he's down and out of the way before the ball can bounce.
+fn thrower_pose(ended: Attempt, thrown_at: Duration, passed: Duration) -> Pose {
+  ground = ground_below(ended, thrown_at + passed)
+  var pose = attacker_pose(ended, thrown_at)
+    .toward(running.moved(ground.x, ground.y), progress(passed, drop_time))
+  pose.hands[1] = pose.hip.moved(3.0, 0.0)
+  pose
+}
+
 fn ground_below(current: Attempt, now: Duration) -> Point {
   steps = current.approach.steps
   stride = progress(now - current.last_step_at, stride_time)
-  ground = footing(steps.first_items(max(steps.size - 1, 0))).toward(footing(steps), stride)
-  if current.jump is some(jump) { ground.moved(0.0, -3.0 * share_flown(jump, now)) } else { ground }
+  footing(steps.first_items(max(steps.size - 1, 0))).toward(footing(steps), stride)
 }
 
 fn share_flown(jump: Jump, now: Duration) -> F64 {
@@ -204,7 +210,7 @@ fn share_flown(jump: Jump, now: Duration) -> F64 {
 
 // Where the attacker stands after these steps.
 fn footing(steps: [Side]) -> Point {
-  point(court.center + 6.0 * drift(steps), 36.0 - 1.5 * F64(steps.size))
+  point(court.center + 6.0 * drift(steps), 36.0 - F64(steps.size) / 3.0)
 }
 
 fn drift(steps: [Side]) -> F64 { F64(steps.sum(side => side.offset)) }
@@ -237,7 +243,7 @@ fn target(aim: Aim) -> Point {
 
 fn bounce_spot(aim: Aim) -> Point? {
   if aim.flight is :high { return none }
-  point(court.center + court.side_width * F64(aim.side.offset), court.goal_line + 4.0)
+  point(court.center + court.side_width * F64(aim.side.offset), court.goal_line + 2.0)
 }
 
 fn draw_ball(edit scene: Picture, at: Point) {

@@ -1,4 +1,7 @@
+import extra/tui { Frame }
+import ./attempt { Move }
 import ./goal
+import ./picture { Backdrop }
 
 test "the aim is marked where the rules say that the ball ends up" (aim: Aim) {
   match aim.ending() {
@@ -49,4 +52,46 @@ test "a keeper who's beaten is drawn in the zone that he dived for" (shot: Shot)
   chest = keeper.head.toward(keeper.hip, 0.35)
   other = Zone { side: each(Side.all), height: each(goal.Height.all) }
   expect chest.distance(court.spot(shot.dive.zone)) <= chest.distance(court.spot(other))
+}
+
+// A run and a jump on the beat, which go the highest. The jump is at 0s.
+fn after_jump(steps: [Side], fake: Move) -> Attempt {
+  var current = Attempt.new()
+  for at, side in steps { _ = current.play(:step(side), 500ms * (at - steps.size)) }
+  _ = current.play(:jump, 0s)
+  _ = current.play(fake, 0s)
+  current
+}
+
+test "the attacker and the ball in his hand stay below the goal, in the air and after the throw" {
+  steps = List.filled(each(1, 2, 3), Side.middle)
+  current = after_jump(steps, each(Move.wait, :fake(:left), :fake(:right)))
+
+  // Every moment is drawn over the ones before it.
+  var scene = Picture(court.columns, court.rows, (_, _) => Backdrop { ground: 0 })
+  for frame in 0..=90 {
+    now = 25ms * frame
+    pose = attacker_pose(current, now)
+    draw_attacker(edit scene, pose, current, now)
+    draw_ball(edit scene, pose.hands[1])
+    for passed in [0ms, 100ms, 1s] {
+      draw_attacker(edit scene, thrower_pose(current, now, passed), current, now)
+    }
+  }
+
+  var frame = Frame.new((court.columns, court.rows))
+  scene.draw(edit frame, 0, 0)
+  drawn = frame.text()
+  expect drawn.lines().find_where(line => not line.is_blank()) is some(top)
+    and F64(2 * top) > court.goal_line
+}
+
+test "a low middle ball passes clear of the attacker's head" {
+  current = after_jump([:middle, :middle, :middle], each(Move.wait, :fake(:left), :fake(:right)))
+  thrown_at = each(0ms, 500ms, 1125ms, 2249ms)
+  release = attacker_pose(current, thrown_at).hands[1]
+  for frame in 0..=24 {
+    ball = ball_in_flight(release, Aim { flight: :bounce(none) }, F64(frame) / 24.0)
+    expect ball.distance(thrower_pose(current, thrown_at, 25ms * frame).head) >= 3.0
+  }
 }
