@@ -16,7 +16,7 @@ pub data Replay { before: Game, record: Record, started: Duration }
 
 pub type Screen = intro | playing | replay(Replay) | report
 
-pub type App { pub readonly game: Game = Game.new(), pub readonly screen: Screen = :intro }
+pub type App { pub readonly game: Game = Game.new(:rookie), pub readonly screen: Screen = :intro }
   // Play stops at twenty attempts and not before, and a replay is of the latest one.
   claim match @screen {
     :intro => @game.records.is_empty()
@@ -32,14 +32,14 @@ pub type App { pub readonly game: Game = Game.new(), pub readonly screen: Screen
   }
 
 pub fn App.new() -> App {
-  claim result.game == Game.new()
+  claim result.game == Game.new(:rookie)
 
   App {}
 }
 
 // A new game against a keeper who remembers nothing.
 pub fn App.rematch() -> App {
-  claim result.game == Game.new() and result.screen is :playing
+  claim result.game == Game.new(:rookie) and result.screen is :playing
 
   App { screen: :playing }
 }
@@ -123,7 +123,7 @@ pub spec fn App.follows_press_in_play(self, was: App, button: Button, now: Durat
     @has_just_ended(was, now)
       and outcome is some(:thrown(shot))
       and shot.aim == before.aim
-      and shot.dive == was.game.keeper.choose_dive(before.approach)
+      and shot.dive == was.game.keeper.choose_dive(before.approach, before.is_ragged())
   } else {
     @screen is :playing
       and @game.records == was.game.records

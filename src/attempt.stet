@@ -99,6 +99,19 @@ fn Attempt.play_in_air(edit self, move: Move) -> End? {
 
 pub fn Attempt.has_started(self) -> Bool { not @approach.steps.is_empty() }
 
+// A run is judged at the jump, so one that's still on the ground isn't ragged.
+pub fn Attempt.is_ragged(self) -> Bool {
+  claim result == (@jump is not none and not @is_clean_run())
+
+  @jump is not none
+    and (@approach.steps.size < max_steps or @timings.any(timing => timing is :early | :late))
+}
+
+// Three steps, with the last two and the jump each marked good or perfect.
+pub spec fn Attempt.is_clean_run(self) -> Bool {
+  @approach.steps.size == 3 and every timing in @timings { timing is :good | :perfect }
+}
+
 pub spec fn Attempt.is_fourth_step(self, move: Move) -> Bool {
   move is :step(_) and @jump is none and @approach.steps.size == 3
 }

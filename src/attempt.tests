@@ -63,3 +63,22 @@ test "whatever follows a spin, only a fake shows the keeper anything" {
   _ = attempt.play(each(Move.wait, :jump, :step(:left), :adjust(:raise), :shoot), 3s)
   expect attempt.approach == after_perfect_jump().approach
 }
+
+test "a run is ragged from the jump if any step or the jump is early or late" {
+  gaps = [each(339ms, 340ms, 660ms, 661ms), each(339ms, 500ms, 661ms), each(339ms, 660ms, 661ms)]
+  var attempt = after_steps(1), now = 0s
+  for at, gap in gaps {
+    expect not attempt.is_ragged()
+    now += gap
+    _ = attempt.play(if at == 2 { :jump } else { :step(:middle) }, now)
+  }
+
+  expect attempt.is_ragged() == gaps.any(gap => gap == 339ms or gap == 661ms)
+}
+
+test "a run of one or two steps is ragged, even on the beat" {
+  count = each(1, 2)
+  var attempt = after_steps(count)
+  _ = attempt.play(:jump, 500ms * count)
+  expect attempt.is_ragged()
+}

@@ -4,6 +4,7 @@ import ./approach { Approach }
 import ./attempt { Attempt, End, Foul, Move }
 import ./habit { Sighting, Situation }
 import ./keeper { Dive, Keeper }
+import ./rival { Rival }
 
 pub const attempts_per_game = 20
 
@@ -18,7 +19,7 @@ pub type Verdict = goal | saved | wide
 
 pub type Game {
   pub readonly records: List<Record> = [],
-  pub readonly keeper: Keeper = Keeper.new(),
+  pub readonly keeper: Keeper,
   pub readonly current: Attempt = Attempt.new(),
 }
   claim @records.size <= attempts_per_game
@@ -26,10 +27,11 @@ pub type Game {
   // What he counts is what really happened: the last eight shots on target, and nothing else.
   claim @keeper.memory == shots_on_target(@records).last_items(8)
 
-pub fn Game.new() -> Game {
+pub fn Game.new(rival: Rival) -> Game {
   claim result.records.is_empty() and result.current == Attempt.new()
+  claim result.keeper.rival == rival
 
-  Game {}
+  Game { keeper: Keeper.new(rival) }
 }
 
 pub fn Game.is_over(self) -> Bool { @records.size == attempts_per_game }
@@ -58,10 +60,13 @@ pub fn Game.play(edit self, move: Move, now: Duration) -> Record? {
       and (before.jump is none or @current.jump == before.jump)
   }
 
-  // The dive comes from the keeper's memory and the approach, and aiming changes neither.
+  // The dive comes from the keeper, the approach and its timing, and aiming changes none of those.
   claim if result?.outcome is some(:thrown(shot)) {
-    shot.aim == before.aim and shot.dive == (old @keeper).choose_dive(before.approach)
+    shot.aim == before.aim
+      and shot.dive == (old @keeper).choose_dive(before.approach, before.is_ragged())
   }
+
+  claim @keeper.rival == old @keeper.rival
 
   // The approach holds the steps and the fake that were made, and nothing else gets into it.
   claim if result is some(record) { record.approach == before.approach }
@@ -105,22 +110,27 @@ pub fn Game.play(edit self, move: Move, now: Duration) -> Record? {
 
 fn Game.outcome(self, end: End) -> Outcome {
   match end {
-    :thrown => :thrown(Shot { aim: @current.aim, dive: @keeper.choose_dive(@current.approach) })
+    :thrown => {
+      dive = @keeper.choose_dive(@current.approach, @current.is_ragged())
+      :thrown(Shot { aim: @current.aim, dive })
+    }
     :cancelled(foul) => :cancelled(foul)
   }
 }
 
 pub fn Shot.verdict(self) -> Verdict {
   // A ball on target scores unless it's in his zone, or one away and without the trick that beats
-  // that.
+  // that. A ragged run spoils both tricks.
   claim match @aim.ending() {
     none => result is :wide
     some(ending) => {
       across = (ending.side.offset - @dive.zone.side.offset).abs()
       is_level = ending.height == @dive.zone.height
+      spin_works = @aim.flight is :bounce(some(_)) and not @dive.flaws.is_ragged
+      fake_works = @dive.saw_fake and not @dive.flaws.is_ragged
       is_reached = ending == @dive.zone
-        or (across == 0 and @aim.flight is not :bounce(some(_)))
-        or (across == 1 and is_level and not @dive.is_off_balance)
+        or (across == 0 and not spin_works)
+        or (across == 1 and is_level and not fake_works)
       result == if is_reached { :saved } else { :goal }
     }
   }

@@ -40,7 +40,7 @@ test "a foul or a wide ball costs one attempt, and teaches the keeper nothing" {
     ),
   ])
 
-  expect played.records.size == 1 and played.goals() == 0 and played.keeper == Keeper.new()
+  expect played.records.size == 1 and played.goals() == 0 and played.keeper == Keeper.new(:rookie)
 }
 
 test "there's no twenty-first attempt" (move: Move) {
@@ -53,10 +53,13 @@ test "the dive is the same wherever the shot is aimed" (
   earlier: List<Plan>,
   plan: Plan,
   other_aim: List<Adjustment>,
+  rival: Rival,
 ) {
   history = earlier.first_items(19)
-  dive = last_dive(game_after(history + [Plan { ..plan, finish: :shoot }]))
-  other = last_dive(game_after(history + [Plan { ..plan, finish: :shoot, adjustments: other_aim }]))
+  dive = last_dive(game_after(history + [Plan { ..plan, finish: :shoot }], rival))
+  other = last_dive(
+    game_after(history + [Plan { ..plan, finish: :shoot, adjustments: other_aim }], rival)
+  )
   expect dive is not none and dive == other
 }
 
@@ -69,4 +72,17 @@ test "a foul or a wide ball neither pushes a shot out of his memory, nor counts 
 
   shots = List.filled(8, fake_left_shoot_right)
   expect game_after(shots + [miss, Plan {}]).keeper == game_after(shots + [Plan {}]).keeper
+}
+
+test "a ragged run changes the Cat's reach, but not where he dives or what he remembers" (
+  plans: List<Plan>,
+) {
+  rookie = game_after(plans)
+  cat = game_after(plans, :cat)
+  expect cat.keeper.memory == rookie.keeper.memory
+  expect last_dive(cat)?.zone == last_dive(rookie)?.zone
+  expect last_dive(cat)?.evidence == last_dive(rookie)?.evidence
+
+  clean = plans.map(plan => Plan { ..plan, is_on_beat: true })
+  expect game_after(clean, :cat).records == game_after(clean).records
 }

@@ -1,18 +1,23 @@
-// The goalkeeper. He's never given an Aim, only an Approach and the endings of earlier shots.
+// The goalkeeper. He's never given an Aim, only an Approach, whether the run was ragged, and the
+// endings of earlier shots.
 import ./approach { Approach }
 import ./goal { Zone }
 import ./habit { Cue, Evidence, Habit, Sighting, Situation }
+import ./rival { Rival }
 
 pub const memory_size = 8
 
-// His latest sightings, oldest first.
-pub type Keeper { pub readonly memory: List<Sighting> = [] }
+// `memory` has his latest sightings, oldest first.
+pub type Keeper { pub readonly rival: Rival, pub readonly memory: List<Sighting> = [] }
   claim @memory.size <= memory_size
 
-// `evidence` is none if he had nothing to count, and guessed.
-pub data Dive { zone: Zone, evidence: Evidence?, is_off_balance: Bool }
+// What's wrong with an attempt, of the things that this keeper punishes.
+pub data Flaws { is_ragged: Bool = false }
 
-pub fn Keeper.new() -> Keeper { Keeper {} }
+// `evidence` is none if he had nothing to count, and guessed.
+pub data Dive { zone: Zone, evidence: Evidence?, saw_fake: Bool, flaws: Flaws = Flaws {} }
+
+pub fn Keeper.new(rival: Rival) -> Keeper { Keeper { rival } }
 
 pub fn Keeper.situation(self, approach: Approach) -> Situation {
   Situation { approach, previous: @memory.last()?.ending }
@@ -28,7 +33,13 @@ pub fn Keeper.remember(edit self, approach: Approach, ending: Zone) {
   @memory.push(latest)
 }
 
-pub fn Keeper.choose_dive(self, approach: Approach) -> Dive {
+pub fn Keeper.flaws(self, is_ragged: Bool) -> Flaws {
+  claim result.is_ragged == (is_ragged and @rival is not :rookie)
+
+  Flaws { is_ragged: is_ragged and @rival.punishes_ragged }
+}
+
+pub fn Keeper.choose_dive(self, approach: Approach, is_ragged: Bool) -> Dive {
   // He only guesses while he has nothing to count.
   claim (result.evidence is none) == @memory.is_empty()
   claim if result.evidence is some(evidence) {
@@ -38,7 +49,8 @@ pub fn Keeper.choose_dive(self, approach: Approach) -> Dive {
       and evidence.is_latest_of_ties(@memory)
   }
 
-  claim result.is_off_balance == (approach.fake is not none)
+  claim result.saw_fake == (approach.fake is not none)
+  claim result.flaws == @flaws(is_ragged)
 
   // His guess is high, toward the fake or else the last step.
   claim if result.evidence is none {
@@ -69,7 +81,7 @@ pub fn Keeper.choose_dive(self, approach: Approach) -> Dive {
 
   evidence = @deciding_evidence(@situation(approach))
   zone = evidence?.habit.ending else guess(approach)
-  Dive { zone, evidence, is_off_balance: approach.fake is not none }
+  Dive { zone, evidence, saw_fake: approach.fake is not none, flaws: @flaws(is_ragged) }
 }
 
 fn Keeper.deciding_evidence(self, situation: Situation) -> Evidence? {
@@ -170,15 +182,18 @@ fn guess(approach: Approach) -> Zone {
 }
 
 // He always stops a ball in the zone that he dives for. He also reaches the one above or below
-// unless the ball is spinning, and those to each side unless a fake has him off balance.
+// unless the ball is spinning, and those to each side unless a fake has him off balance. Neither
+// trick works after a ragged run.
 pub fn Dive.stops(self, ending: Zone, has_spin: Bool) -> Bool {
   // No trick beats a keeper who has read the shot, and he never covers both posts from one of them.
   claim if ending == @zone { result }
   claim if ending.side.offset * @zone.side.offset < 0 { not result }
 
   match (ending.side.offset - @zone.side.offset).abs() {
-    0 => ending.height == @zone.height or not has_spin
-    1 => ending.height == @zone.height and not @is_off_balance
+    0 => ending.height == @zone.height or not has_spin or @flaws.is_ragged
+    1 => ending.height == @zone.height and not @is_off_balance()
     else => false
   }
 }
+
+fn Dive.is_off_balance(self) -> Bool { @saw_fake and not @flaws.is_ragged }

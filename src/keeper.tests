@@ -19,26 +19,27 @@ fn run(first: Side, last: Side, fake: Direction? = none) -> Approach {
 }
 
 fn after_seeing(shots: [(Approach, Zone)]) -> Keeper {
-  var keeper = Keeper.new()
+  var keeper = Keeper.new(:rookie)
   for (approach, ending) in shots { keeper.remember(approach, ending) }
   keeper
 }
 
 fn habit_read(keeper: Keeper, approach: Approach) -> Habit? {
-  keeper.choose_dive(approach).evidence?.habit
+  keeper.choose_dive(approach, is_ragged: false).evidence?.habit
 }
 
 test "with nothing to count he buys a fake, or follows the last step" {
-  expect Keeper.new().choose_dive(run(:left, :left, fake: :right)).zone == high_right
-  expect Keeper.new().choose_dive(run(:right, :left)).zone == high_left
+  expect Keeper.new(:rookie).choose_dive(run(:left, :left, fake: :right), is_ragged: false).zone
+    == high_right
+  expect Keeper.new(:rookie).choose_dive(run(:right, :left), is_ragged: false).zone == high_left
 }
 
 test "he learns a favourite corner, and breaks a tie by the latest shot" {
   keeper = after_seeing([(straight(), low_left), (straight(), low_left), (straight(), high_right)])
-  expect keeper.choose_dive(straight()).evidence
+  expect keeper.choose_dive(straight(), is_ragged: false).evidence
     == Evidence { habit: Habit { cue: :anything, ending: low_left }, hits: 2, seen: 3 }
   expect after_seeing([(straight(), low_left), (straight(), high_right)])
-      .choose_dive(straight()).zone
+      .choose_dive(straight(), is_ragged: false).zone
     == high_right
 }
 
@@ -78,15 +79,26 @@ test "he learns a tour of the six zones" {
 test "he forgets what's older than eight shots" {
   old_habit = List.filled(30, (straight(:left), low_left))
   keeper = after_seeing(old_habit + List.filled(8, (straight(), high_right)))
-  expect keeper.choose_dive(straight(:left)).zone == high_right
+  expect keeper.choose_dive(straight(:left), is_ragged: false).zone == high_right
 }
 
 test "a fake and spin each shorten his reach" {
-  steady = Dive { zone: high_left, evidence: none, is_off_balance: false }
-  faked = Dive { ..steady, is_off_balance: true }
+  steady = Dive { zone: high_left, evidence: none, saw_fake: false }
+  faked = Dive { ..steady, saw_fake: true }
   expect zones.filter(zone => steady.stops(zone, false)) == [high_left, high_middle, low_left]
   expect zones.filter(zone => faked.stops(zone, false)) == [high_left, low_left]
   expect not steady.stops(low_left, has_spin: true)
+}
+
+test "after a ragged run the Cat reaches as if there were no fake or spin, and the Rookie doesn't" {
+  (rival, is_ragged, reach) = each(
+    (Rival.cat, true, [high_left, high_middle, low_left][..]),
+    (Rival.cat, false, [high_left][..]),
+    (Rival.rookie, true, [high_left][..]),
+  )
+
+  dive = Keeper.new(rival).choose_dive(straight(:left), is_ragged)
+  expect zones.filter(zone => dive.stops(zone, has_spin: zone.height is :low)) == reach
 }
 
 test "a telltale overrules a favourite corner once he has seen it twice" {
@@ -94,7 +106,8 @@ test "a telltale overrules a favourite corner once he has seen it twice" {
   telltale = (straight(:right), low_left)
   expect habit_read(after_seeing(usual + [telltale]), straight(:right))
     == Habit { cue: :anything, ending: high_right }
-  expect after_seeing(usual + [telltale, telltale]).choose_dive(straight(:right)).evidence
+  expect after_seeing(usual + [telltale, telltale])
+      .choose_dive(straight(:right), is_ragged: false).evidence
     == Evidence { habit: Habit { cue: :fake(:right), ending: low_left }, hits: 2, seen: 2 }
 }
 
@@ -155,7 +168,7 @@ fn expect_model_read(shots: [(Approach, Zone)], approach: Approach) -> Bool {
   best_sure = sure.sorted_by(one => -one.seen).first()
   is_overruled = best_sure is not none and best_sure?.habit.ending != strongest?.habit.ending
 
-  dive = after_seeing(shots).choose_dive(approach)
+  dive = after_seeing(shots).choose_dive(approach, is_ragged: false)
   expect dive.evidence == if is_overruled { best_sure } else { strongest }
   expect shots.is_empty() or dive.zone == dive.evidence?.habit.ending
   is_overruled

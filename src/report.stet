@@ -2,11 +2,13 @@
 import ./attempt { Foul }
 import ./game { Record, Shot }
 import ./habit { Habit }
+import ./keeper { Dive }
 
 pub type Cause =
   | habit(Habit)  // It sent the keeper to the side that the ball went to.
   | guess         // He had nothing to count, and picked the right side.
   | stretch       // He picked the wrong side, but no fake kept him from reaching across.
+  | ragged_run    // He reached across despite a fake, because of the run.
   | wide
   | foul(Foul)
 
@@ -30,8 +32,11 @@ pub fn cause_of(record: Record) -> Cause? {
     :thrown(shot) => match shot.aim.ending() {
       none => result == :wide
       some(_) if record.is_goal() => result is none
-      some(ending) if ending.side != shot.dive.zone.side =>
-        result == :stretch and not shot.dive.is_off_balance
+      some(ending) if ending.side != shot.dive.zone.side => match result {
+        some(:stretch) => not shot.dive.saw_fake
+        some(:ragged_run) => shot.dive.saw_fake and shot.dive.flaws.is_ragged
+        else => false
+      }
       some(_) => if shot.dive.evidence is none {
         result == :guess
       } else {
@@ -51,8 +56,12 @@ pub fn cause_of(record: Record) -> Cause? {
 }
 
 fn cause_of_save(shot: Shot) -> Cause {
-  if shot.aim.ending()?.side != shot.dive.zone.side { return :stretch }
+  if shot.aim.ending()?.side != shot.dive.zone.side { return cause_of_stretch(shot.dive) }
   if shot.dive.evidence is some(evidence) { :habit(evidence.habit) } else { :guess }
+}
+
+fn cause_of_stretch(dive: Dive) -> Cause {
+  if dive.saw_fake { :ragged_run } else { :stretch }
 }
 
 // Whether the shot is blamed on a habit, though it didn't end where that habit says.

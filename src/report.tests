@@ -1,5 +1,6 @@
 import ./goal { Zone }
 import ./players { Plan, game_after }
+import ./rival { Rival }
 
 const high_right = Zone { side: :right, height: :high }
 const trick = Plan { fake: :left, adjustments: [:shift(:right)] }
@@ -26,14 +27,22 @@ test "each kind of loss has its cause, and the costliest comes first" {
   ]
 }
 
+test "a stretch is put down to a ragged run only if there was a fake" {
+  expect cause_of(game_after([Plan { fake: :left }], :cat).records[0]) == :ragged_run
+  expect cause_of(game_after([Plan { steps: [:left; 3] }], :cat).records[0]) == :stretch
+}
+
 test "the report finds a habit that hangs on the fake" {
   mirror = Plan { fake: :right, adjustments: [:shift(:left)] }
   played = game_after(List.filled_by(20, at => if at % 5 < 3 { trick } else { mirror }))
   expect losses(played.records)[0].cause == :habit(Habit { cue: :fake(:left), ending: high_right })
 }
 
-test "every attempt is a goal or is listed once, under its own cause" (plans: List<Plan>) {
-  records = game_after(plans).records
+test "every attempt is a goal or is listed once, under its own cause" (
+  plans: List<Plan>,
+  rival: Rival,
+) {
+  records = game_after(plans, rival).records
   found = losses(records)
   expect found.flat_map(loss => loss.attempts).sorted()
     == List.filled_by(records.size, at => at).filter(at => not records[at].is_goal())

@@ -224,7 +224,7 @@ test "after twenty attempts the report shows the goals and the habits, until Ent
     and screen.contains("shots 3, 4,")
   expect screen.contains("1 you took a fourth step")
 
-  expect player.press("\r").contains("20 to go") and player.state.game == Game.new()
+  expect player.press("\r").contains("20 to go") and player.state.game == Game.new(:rookie)
 }
 
 test "the longest reports can be read to the end in the smallest window" {

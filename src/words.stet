@@ -77,6 +77,7 @@ pub fn cause(reason: Cause) -> Text {
     :habit(known) => tendency(known)
     :guess => "he made a lucky first guess"
     :stretch => "you didn't fake, so he could stretch across"
+    :ragged_run => "your run was ragged, so he ignored the fake"
     :wide => "your spin took the ball wide"
     :foul(:fourth_step) => "you took a fourth step"
     :foul(:landed) => "you landed with the ball"

@@ -24,13 +24,14 @@ test "each cue is put in words of its own" {
 
 test "he quotes the hits, and then the times that he saw the cue" {
   evidence = Evidence { habit: Habit { cue: :fake(:right), ending: low_left }, hits: 3, seen: 5 }
-  expect reasoning(Dive { zone: low_left, evidence, is_off_balance: true })
+  expect reasoning(Dive { zone: low_left, evidence, saw_fake: true })
     == "His read: after a fake right, you go low left (3 of 5)."
 }
 
 test cause {
   :guess              => "he made a lucky first guess"
   :stretch            => "you didn't fake, so he could stretch across"
+  :ragged_run         => "your run was ragged, so he ignored the fake"
   :wide               => "your spin took the ball wide"
   :foul(:fourth_step) => "you took a fourth step"
   :foul(:landed)      => "you landed with the ball"
