@@ -3,7 +3,7 @@ import ./aim { Aim }
 import ./approach { Approach }
 import ./attempt { Attempt, End, Foul, Move }
 import ./habit { Sighting, Situation }
-import ./keeper { Dive, Keeper }
+import ./keeper { Dive, Keeper, Notebook }
 import ./rival { Rival }
 
 pub const attempts_per_game = 20
@@ -20,18 +20,27 @@ pub type Verdict = goal | saved | wide
 pub type Game {
   pub readonly records: List<Record> = [],
   pub readonly keeper: Keeper,
+  // What he remembered before the first attempt.
+  pub readonly scouted: Notebook,
   pub readonly current: Attempt = Attempt.new(),
 }
   claim @records.size <= attempts_per_game
 
-  // What he counts is what really happened: the last eight shots on target, and nothing else.
-  claim @keeper.memory == shots_on_target(@records).last_items(8)
+  // What he counts is what really happened: the last eight shots on target, scouted or in this
+  // game, and nothing else.
+  claim @keeper.memory == shots_on_target(@scouted, @records).last_items(8)
 
-pub fn Game.new(rival: Rival) -> Game {
+pub fn Game.new(rival: Rival, last_notebook: Notebook = []) -> Game {
   claim result.records.is_empty() and result.current == Attempt.new()
   claim result.keeper.rival == rival
+  claim if rival is :professor {
+    result.scouted == last_notebook
+  } else {
+    result.scouted.is_empty()
+  }
 
-  Game { keeper: Keeper.new(rival) }
+  opponent = Keeper.new(rival, last_notebook)
+  Game { scouted: opponent.memory, keeper: opponent }
 }
 
 pub fn Game.is_over(self) -> Bool { @records.size == attempts_per_game }
@@ -66,7 +75,7 @@ pub fn Game.play(edit self, move: Move, now: Duration) -> Record? {
       and shot.dive == (old @keeper).choose_dive(before.approach, before.is_ragged())
   }
 
-  claim @keeper.rival == old @keeper.rival
+  claim @keeper.rival == old @keeper.rival and @scouted == old @scouted
 
   // The approach holds the steps and the fake that were made, and nothing else gets into it.
   claim if result is some(record) { record.approach == before.approach }
@@ -120,14 +129,14 @@ fn Game.outcome(self, end: End) -> Outcome {
 
 pub fn Shot.verdict(self) -> Verdict {
   // A ball on target scores unless it's in his zone, or one away and without the trick that beats
-  // that. A ragged run spoils both tricks.
+  // that. A ragged run spoils both tricks, and a stale fake is no fake.
   claim match @aim.ending() {
     none => result is :wide
     some(ending) => {
       across = (ending.side.offset - @dive.zone.side.offset).abs()
       is_level = ending.height == @dive.zone.height
       spin_works = @aim.flight is :bounce(some(_)) and not @dive.flaws.is_ragged
-      fake_works = @dive.saw_fake and not @dive.flaws.is_ragged
+      fake_works = @dive.saw_fake and not @dive.flaws.is_ragged and not @dive.flaws.is_stale
       is_reached = ending == @dive.zone
         or (across == 0 and not spin_works)
         or (across == 1 and is_level and not fake_works)
@@ -146,10 +155,11 @@ pub fn Record.is_goal(self) -> Bool {
   @outcome is :thrown(shot) and shot.verdict() is :goal
 }
 
-// Each ball that crossed the line, with its approach and where the one before it went.
-pub spec fn shots_on_target(records: [Record]) -> [Sighting] {
-  latest = records.last() else return []
-  earlier = shots_on_target(records[..records.size - 1])
+// The scouted shots, and then each ball that crossed the line, with its approach and where the one
+// before it went.
+pub spec fn shots_on_target(scouted: [Sighting], records: [Record]) -> [Sighting] {
+  latest = records.last() else return scouted
+  earlier = shots_on_target(scouted, records[..records.size - 1])
   :thrown(shot) = latest.outcome else return earlier
   ending = shot.aim.ending() else return earlier
   situation = Situation { approach: latest.approach, previous: earlier.last()?.ending }

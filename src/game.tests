@@ -54,11 +54,12 @@ test "the dive is the same wherever the shot is aimed" (
   plan: Plan,
   other_aim: List<Adjustment>,
   rival: Rival,
+  scouted: Notebook,
 ) {
   history = earlier.first_items(19)
-  dive = last_dive(game_after(history + [Plan { ..plan, finish: :shoot }], rival))
+  dive = last_dive(game_after(history + [Plan { ..plan, finish: :shoot }], rival, scouted))
   other = last_dive(
-    game_after(history + [Plan { ..plan, finish: :shoot, adjustments: other_aim }], rival)
+    game_after(history + [Plan { ..plan, finish: :shoot, adjustments: other_aim }], rival, scouted)
   )
   expect dive is not none and dive == other
 }
@@ -85,4 +86,18 @@ test "a ragged run changes the Cat's reach, but not where he dives or what he re
 
   clean = plans.map(plan => Plan { ..plan, is_on_beat: true })
   expect game_after(clean, :cat).records == game_after(clean).records
+}
+
+test "the Professor plays on from a notebook as if its game had gone on" (
+  earlier: [Plan; 12],
+  later: [Plan; 8],
+  rival: Rival,
+) {
+  resumed = game_after(later, :professor, game_after(earlier, rival).keeper.memory)
+  unbroken = game_after(earlier[..] + later, :professor)
+  expect resumed.records == unbroken.records[12..] and resumed.keeper == unbroken.keeper
+}
+
+test "the Rookie and the Cat start empty" (last_notebook: Notebook) {
+  expect Game.new(each(Rival.rookie, :cat), last_notebook).keeper.memory.is_empty()
 }

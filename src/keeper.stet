@@ -7,17 +7,28 @@ import ./rival { Rival }
 
 pub const memory_size = 8
 
-// `memory` has his latest sightings, oldest first.
-pub type Keeper { pub readonly rival: Rival, pub readonly memory: List<Sighting> = [] }
+// A fake is stale if his memory already has this many to the same side.
+pub const stale_count = 3
+
+// His latest sightings, oldest first.
+pub type Notebook = List<Sighting> where it.size <= memory_size
+
+pub type Keeper { pub readonly rival: Rival, pub readonly memory: List<Sighting> }
   claim @memory.size <= memory_size
 
 // What's wrong with an attempt, of the things that this keeper punishes.
-pub data Flaws { is_ragged: Bool = false }
+pub data Flaws { is_ragged: Bool = false, is_stale: Bool = false }
 
 // `evidence` is none if he had nothing to count, and guessed.
 pub data Dive { zone: Zone, evidence: Evidence?, saw_fake: Bool, flaws: Flaws = Flaws {} }
 
-pub fn Keeper.new(rival: Rival) -> Keeper { Keeper { rival } }
+// `last_notebook` is the one that the last finished game ended with.
+pub fn Keeper.new(rival: Rival, last_notebook: Notebook = []) -> Keeper {
+  claim result.rival == rival
+  claim if rival is :professor { result.memory == last_notebook } else { result.memory.is_empty() }
+
+  Keeper { rival, memory: if rival.scouts { last_notebook } else { [] } }
+}
 
 pub fn Keeper.situation(self, approach: Approach) -> Situation {
   Situation { approach, previous: @memory.last()?.ending }
@@ -33,10 +44,16 @@ pub fn Keeper.remember(edit self, approach: Approach, ending: Zone) {
   @memory.push(latest)
 }
 
-pub fn Keeper.flaws(self, is_ragged: Bool) -> Flaws {
+pub fn Keeper.flaws(self, approach: Approach, is_ragged: Bool) -> Flaws {
   claim result.is_ragged == (is_ragged and @rival is not :rookie)
+  spec is_worn = habit.times_seen(@memory, :fake(approach.fake)) >= 3
+  claim result.is_stale == (@rival is :professor and approach.fake is not none and is_worn)
 
-  Flaws { is_ragged: is_ragged and @rival.punishes_ragged }
+  alike = @memory.count(past => past.situation.approach.fake == approach.fake)
+  Flaws {
+    is_ragged: @rival.punishes_ragged and is_ragged,
+    is_stale: @rival.punishes_stale and approach.fake is not none and alike >= stale_count,
+  }
 }
 
 pub fn Keeper.choose_dive(self, approach: Approach, is_ragged: Bool) -> Dive {
@@ -50,7 +67,7 @@ pub fn Keeper.choose_dive(self, approach: Approach, is_ragged: Bool) -> Dive {
   }
 
   claim result.saw_fake == (approach.fake is not none)
-  claim result.flaws == @flaws(is_ragged)
+  claim result.flaws == @flaws(approach, is_ragged)
 
   // His guess is high, toward the fake or else the last step.
   claim if result.evidence is none {
@@ -81,7 +98,7 @@ pub fn Keeper.choose_dive(self, approach: Approach, is_ragged: Bool) -> Dive {
 
   evidence = @deciding_evidence(@situation(approach))
   zone = evidence?.habit.ending else guess(approach)
-  Dive { zone, evidence, saw_fake: approach.fake is not none, flaws: @flaws(is_ragged) }
+  Dive { zone, evidence, saw_fake: approach.fake is not none, flaws: @flaws(approach, is_ragged) }
 }
 
 fn Keeper.deciding_evidence(self, situation: Situation) -> Evidence? {
@@ -183,7 +200,7 @@ fn guess(approach: Approach) -> Zone {
 
 // He always stops a ball in the zone that he dives for. He also reaches the one above or below
 // unless the ball is spinning, and those to each side unless a fake has him off balance. Neither
-// trick works after a ragged run.
+// trick works after a ragged run, and nor does a stale fake.
 pub fn Dive.stops(self, ending: Zone, has_spin: Bool) -> Bool {
   // No trick beats a keeper who has read the shot, and he never covers both posts from one of them.
   claim if ending == @zone { result }
@@ -196,4 +213,4 @@ pub fn Dive.stops(self, ending: Zone, has_spin: Bool) -> Bool {
   }
 }
 
-fn Dive.is_off_balance(self) -> Bool { @saw_fake and not @flaws.is_ragged }
+fn Dive.is_off_balance(self) -> Bool { @saw_fake and not @flaws.is_ragged and not @flaws.is_stale }

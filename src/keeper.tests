@@ -101,6 +101,27 @@ test "after a ragged run the Cat reaches as if there were no fake or spin, and t
   expect zones.filter(zone => dive.stops(zone, has_spin: zone.height is :low)) == reach
 }
 
+test "a fake is stale for the Professor while he remembers three to that side, whatever the runs" {
+  lefts = [straight(:left), run(:left, :left, fake: :left), run(:right, :right, fake: :left)]
+  count = each(2, 3)
+  others = each(5, 6)
+  rival = each(Rival.all)
+  var keeper = Keeper.new(rival)
+  for approach in lefts[..count] + List.filled(others, straight()) {
+    keeper.remember(approach, high_left)
+  }
+
+  expect keeper.flaws(straight(:left), false).is_stale
+    == (rival is :professor and count == 3 and others == 5)
+  expect not keeper.flaws(straight(:right), false).is_stale
+  expect not keeper.flaws(straight(), false).is_stale
+}
+
+test "a stale fake doesn't shorten his reach, but spin still does" {
+  dive = Dive { zone: high_left, evidence: none, saw_fake: true, flaws: Flaws { is_stale: true } }
+  expect zones.filter(zone => dive.stops(zone, zone.height is :low)) == [high_left, high_middle]
+}
+
 test "a telltale overrules a favourite corner once he has seen it twice" {
   usual = List.filled(6, (straight(:left), high_right))
   telltale = (straight(:right), low_left)

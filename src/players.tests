@@ -2,6 +2,7 @@
 import ./aim { Adjustment }
 import ./game { Game }
 import ./goal { Direction, Side }
+import ./keeper { Notebook }
 import ./rival { Rival }
 
 pub type Finish = shoot | land | fourth_step
@@ -33,8 +34,8 @@ pub fn follow(edit played: Game, plan: Plan) {
   _ = if plan.finish is :shoot { played.play(:shoot, now) } else { played.play(:wait, 1m) }
 }
 
-pub fn game_after(plans: [Plan], rival: Rival = :rookie) -> Game {
-  var played = Game.new(rival)
+pub fn game_after(plans: [Plan], rival: Rival = :rookie, last_notebook: Notebook = []) -> Game {
+  var played = Game.new(rival, last_notebook)
   for plan in plans { follow(edit played, plan) }
   played
 }

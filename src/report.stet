@@ -9,6 +9,7 @@ pub type Cause =
   | guess         // He had nothing to count, and picked the right side.
   | stretch       // He picked the wrong side, but no fake kept him from reaching across.
   | ragged_run    // He reached across despite a fake, because of the run.
+  | stale_fake    // He reached across despite a fake, because he knew it too well.
   | wide
   | foul(Foul)
 
@@ -35,6 +36,8 @@ pub fn cause_of(record: Record) -> Cause? {
       some(ending) if ending.side != shot.dive.zone.side => match result {
         some(:stretch) => not shot.dive.saw_fake
         some(:ragged_run) => shot.dive.saw_fake and shot.dive.flaws.is_ragged
+        some(:stale_fake) =>
+          shot.dive.saw_fake and shot.dive.flaws.is_stale and not shot.dive.flaws.is_ragged
         else => false
       }
       some(_) => if shot.dive.evidence is none {
@@ -61,7 +64,8 @@ fn cause_of_save(shot: Shot) -> Cause {
 }
 
 fn cause_of_stretch(dive: Dive) -> Cause {
-  if dive.saw_fake { :ragged_run } else { :stretch }
+  if not dive.saw_fake { return :stretch }
+  if dive.flaws.is_ragged { :ragged_run } else { :stale_fake }
 }
 
 // Whether the shot is blamed on a habit, though it didn't end where that habit says.

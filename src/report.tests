@@ -32,6 +32,12 @@ test "a stretch is put down to a ragged run only if there was a fake" {
   expect cause_of(game_after([Plan { steps: [:left; 3] }], :cat).records[0]) == :stretch
 }
 
+test "a stretch at a stale fake is put down to the run, if that was ragged too" {
+  (is_on_beat, cause) = each((true, Cause.stale_fake), (false, Cause.ragged_run))
+  played = game_after([trick, trick, trick, Plan { fake: :left, is_on_beat }], :professor)
+  expect cause_of(played.records[3]) == cause
+}
+
 test "the report finds a habit that hangs on the fake" {
   mirror = Plan { fake: :right, adjustments: [:shift(:left)] }
   played = game_after(List.filled_by(20, at => if at % 5 < 3 { trick } else { mirror }))

@@ -1,4 +1,5 @@
 import ./players { Plan, game_after }
+import ./rival { Rival }
 
 fn screen(edit session: ui.Session, played: Game) -> Text {
   session.render((edit provider) => with ui.View = edit provider { show(played) }).text()
@@ -19,8 +20,8 @@ test "a game of fouls blames no habit, and lists every shot" {
   expect text.contains("20 you took a fourth step") and text.contains("19, 20")
 }
 
-test "only habits are listed as habits" (plans: [Plan; 20]) {
-  played = game_after(plans)
+test "only habits are listed as habits" (plans: [Plan; 20], rival: Rival) {
+  played = game_after(plans, rival)
   var session = ui.Session.new((80, 40))
   (above, below) = screen(edit session, played).cut_text("Other lost shots")
   for loss in report.losses(played.records) {
@@ -29,8 +30,11 @@ test "only habits are listed as habits" (plans: [Plan; 20]) {
   }
 }
 
-test "the screen has each lost shot once, beside its cause and their number" (plans: [Plan; 20]) {
-  played = game_after(plans)
+test "the screen has each lost shot once, beside its cause and their number" (
+  plans: [Plan; 20],
+  rival: Rival,
+) {
+  played = game_after(plans, rival)
   var session = ui.Session.new((80, 40))
   text = screen(edit session, played)
 
@@ -95,8 +99,11 @@ test "a lucky guess or a sideways stretch has no star, and nor has a ball that s
   expect not text.contains("*")
 }
 
-test "a shot has a star exactly when it didn't end where its row says" (plans: [Plan; 20]) {
-  played = game_after(plans)
+test "a shot has a star exactly when it didn't end where its row says" (
+  plans: [Plan; 20],
+  rival: Rival,
+) {
+  played = game_after(plans, rival)
   var session = ui.Session.new((80, 40))
   text = screen(edit session, played)
 

@@ -78,6 +78,7 @@ pub fn cause(reason: Cause) -> Text {
     :guess => "he made a lucky first guess"
     :stretch => "you didn't fake, so he could stretch across"
     :ragged_run => "your run was ragged, so he ignored the fake"
+    :stale_fake => "he'd seen that fake too often"
     :wide => "your spin took the ball wide"
     :foul(:fourth_step) => "you took a fourth step"
     :foul(:landed) => "you landed with the ball"
