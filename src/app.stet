@@ -2,6 +2,8 @@
 import ./attempt { Attempt, Move }
 import ./game { Game, Record }
 import ./goal { Direction, Side }
+import ./progress { Progress }
+import ./rival { Rival }
 
 // How long a thrown ball takes to reach the goal line.
 pub const flight_time = 600ms
@@ -14,15 +16,35 @@ pub type Button = left | right | up | down | action | fake(Direction) | spin(Dir
 // The end of an attempt. `before` is the game just before the move that ended it.
 pub data Replay { before: Game, record: Record, started: Duration }
 
-pub type Screen = intro | playing | replay(Replay) | report
+pub type Screen = intro | ladder(chosen: Rival) | playing | replay(Replay) | report
 
-pub type App { pub readonly game: Game = Game.new(:rookie), pub readonly screen: Screen = :intro }
+pub type App {
+  pub readonly progress: Progress,
+  // Before a keeper is chosen, this is a game that's never played.
+  pub readonly game: Game = Game.new(:rookie),
+  pub readonly screen: Screen = :intro,
+  // The keeper that this game opened.
+  pub readonly opened: Rival? = none,
+}
   // Play stops at twenty attempts and not before, and a replay is of the latest one.
   claim match @screen {
-    :intro => @game.records.is_empty()
+    :intro | :ladder(_) => @game.records.is_empty()
     :playing => @game.records.size < 20
     :replay(replay) => @game.records == replay.before.records + [replay.record]
     :report => @game.records.size == 20
+  }
+
+  // A keeper who's locked can't be chosen or played.
+  claim @progress.is_open(@game.keeper.rival)
+  claim if @screen is :ladder(chosen) { @progress.is_open(chosen) }
+
+  // The record changes as the twentieth attempt ends, and at no other time.
+  claim every method {
+    if (old @game.records).size < 20 and @game.records.size == 20 {
+      @progress.follows_game(old @progress, @game)
+    } else {
+      @progress == old @progress
+    }
   }
 
   // Nothing changes an attempt that's over, or ends two at once.
@@ -31,24 +53,33 @@ pub type App { pub readonly game: Game = Game.new(:rookie), pub readonly screen:
       or (@screen is :replay(replay) and @game.records == old @game.records + [replay.record])
   }
 
-pub fn App.new() -> App {
-  claim result.game == Game.new(:rookie)
+pub fn App.new(record: Progress) -> App {
+  claim result.progress == record and result.screen is :intro
 
-  App {}
+  App { progress: record }
 }
 
-// A new game against a keeper who remembers nothing.
-pub fn App.rematch() -> App {
-  claim result.game == Game.new(:rookie) and result.screen is :playing
+// Leaves the game behind, and keeps the record.
+pub fn App.back_at_ladder(self) -> App {
+  claim result.progress == @progress and result.screen == :ladder(@progress.hardest_open())
 
-  App { screen: :playing }
+  App { progress: copy @progress, screen: :ladder(@progress.hardest_open()) }
 }
 
 pub fn App.press(edit self, button: Button, now: Duration) {
   claim @follows_press(old self, button, now)
 
   match @screen {
-    :intro => if button is :action { @screen = :playing }
+    :intro => if button is :action { @screen = :ladder(@progress.hardest_open()) }
+    :ladder(chosen) => match button {
+      :up => @screen = :ladder(@progress.easier_than(chosen))
+      :down => @screen = :ladder(@progress.harder_than(chosen))
+      :action => {
+        @game = Game.new(chosen, @progress.notebook)
+        @screen = :playing
+      }
+      :left | :right | :fake(_) | :spin(_) => {}
+    }
     :playing => @play(move_for(button, is_in_air: @game.current.jump is not none), now)
     :replay(replay) => if button is :action and replay.can_be_dismissed(now) {
       @screen = if @game.is_over() { :report } else { :playing }
@@ -73,6 +104,11 @@ fn App.play(edit self, move: Move, now: Duration) {
   before = copy @game
   record = @game.play(move, now) else return
   @screen = :replay(Replay { before, record, started: now })
+  if @game.is_over() {
+    was = copy @progress
+    @progress.add_game(@game)
+    @opened = @progress.opened_since(was)
+  }
 }
 
 fn move_for(button: Button, is_in_air: Bool) -> Move {
@@ -102,7 +138,11 @@ pub fn Replay.can_be_dismissed(self, now: Duration) -> Bool { now - @started >= 
 pub spec fn App.follows_press(self, was: App, button: Button, now: Duration) -> Bool {
   match was.screen {
     :playing => @follows_press_in_play(was, button, now)
-    :intro if button is :action => @game == was.game and @screen is :playing
+    :intro if button is :action =>
+      @game == was.game and @screen == :ladder(was.progress.hardest_open())
+    :ladder(chosen) if button is :action =>
+      @game == Game.new(chosen, was.progress.notebook) and @screen is :playing
+    :ladder(_) if button is :up | :down => @game == was.game and @screen is :ladder(_)
     :replay(replay) if button is :action and now - replay.started >= 900ms =>
       @game == was.game and @screen is :playing | :report
     else => self == was

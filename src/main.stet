@@ -7,6 +7,7 @@ import screen_io { ScreenIo }
 import terminal
 import extra/term_ui as ui
 import ./app { App }
+import ./progress { Progress }
 import ./view
 
 // Run, jump, feint and spin a handball past a goalkeeper who learns your habits.
@@ -36,7 +37,7 @@ fn main() -> u8 {
     return io.report(1, "keeper: can't use the terminal: standard input is redirected")
   }
 
-  var app = App.new()
+  var app = App.new(Progress.new())
   ending = run_on_screen(edit app) catch e {
     return io.report(1, "keeper: can't use the terminal: {e}")
   }

@@ -4,10 +4,11 @@ import extra/tui { Run }
 import ./game { Game, Record, attempts_per_game }
 import ./play_screen
 import ./report { Loss }
+import ./rival { Rival }
 import ./styles
 import ./words
 
-pub fn show(played: Game) {
+pub fn show(played: Game, opened: Rival? = none) {
   ui.canvas(height: :fixed(1), (edit frame) => play_screen.draw_score(edit frame, played))
   ui.column(height: :fill, gap: 1, padding: (1, 1), () => {
     ui.styled_text([
@@ -17,11 +18,12 @@ pub fn show(played: Game) {
       },
       Run { text: words.rating(played.goals()) },
     ])
+    if opened is some(next) { ui.label("{next.title} is now open.", style: styles.good) }
     ui.scroll("losses", () => show_losses(played.records))
   })
 
   ui.canvas(height: :fixed(1), (edit frame) => {
-    play_screen.draw_keys(edit frame, [("Enter", "play a new keeper"), ("↑ ↓", "scroll")])
+    play_screen.draw_keys(edit frame, [("Enter", "choose a keeper"), ("↑ ↓", "scroll")])
   })
 }
 

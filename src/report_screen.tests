@@ -1,5 +1,4 @@
 import ./players { Plan, game_after }
-import ./rival { Rival }
 
 fn screen(edit session: ui.Session, played: Game) -> Text {
   session.render((edit provider) => with ui.View = edit provider { show(played) }).text()

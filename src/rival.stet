@@ -5,3 +5,10 @@ pub table Rival | title: Str      | punishes_ragged: Bool | punishes_stale: Bool
   cat           | "The Cat"       | true                  | false                | false
   professor     | "The Professor" | true                  | true                 | true
 }
+
+// The keeper who has to be beaten to open this one.
+pub table Rival.previous(self) -> Rival? {
+  :rookie    => none
+  :cat       => :rookie
+  :professor => :cat
+}

@@ -4,6 +4,7 @@ import extra/tui
 import ./app { App, Button }
 import ./intro_screen
 import ./key_joiner { KeyJoiner }
+import ./ladder_screen
 import ./play_screen
 import ./report_screen
 
@@ -33,8 +34,8 @@ pub fn show(edit state: App) {
 }
 
 fn show_screen(edit state: App, now: Duration) {
-  // A new game is only offered at full time, and can't skip the report.
-  claim before App.rematch() {
+  // The way back to the ladder is only offered at full time, and can't skip the report.
+  claim before App.back_at_ladder(_) {
     (old state.game.records).size == 20 and old state.screen is :report
   }
 
@@ -43,15 +44,19 @@ fn show_screen(edit state: App, now: Duration) {
       take_buttons(edit state, now)
       ui.canvas((edit frame) => intro_screen.draw(edit frame))
     }
+    :ladder(chosen) => {
+      take_buttons(edit state, now)
+      ui.canvas((edit frame) => ladder_screen.draw(edit frame, state.progress, chosen))
+    }
     :playing | :replay(_) => {
       take_buttons(edit state, now)
       ui.canvas((edit frame) => play_screen.draw(edit frame, state, now))
     }
     :report => {
-      report_screen.show(state.game)
+      report_screen.show(state.game, state.opened)
 
       // This isn't Space, which a player who's hurrying through results would press once too often.
-      if ui.is_pressed(:enter) { state = App.rematch() }
+      if ui.is_pressed(:enter) { state = state.back_at_ladder() }
     }
   }
 }

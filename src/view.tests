@@ -4,7 +4,9 @@ import random
 import ./aim { Aim }
 import ./approach { Approach }
 import ./game { Game, Record }
+import ./progress { Bests, Progress }
 import ./referee { Call, Press, Referee, Try }
+import ./rival { Rival }
 
 const left = "\x1b[D"
 const right = "\x1b[C"
@@ -17,9 +19,17 @@ const shift_up = "\x1b[1;2A"
 type Player { state: App, session: ui.Session }
 
 // A player who has left the first screen.
-fn Player.new() -> Player {
-  var player = Player { state: App.new(), session: ui.Session.new((80, 24)) }
+fn Player.at_ladder(bests: Bests = Bests {}) -> Player {
+  state = App.new(Progress { bests, notebook: [] })
+  var player = Player { state, session: ui.Session.new((80, 24)) }
   expect player.screen().contains("Teach him a habit")
+  expect player.press(" ").contains("14 goals open the next keeper")
+  player
+}
+
+// A player who has begun a game against the hardest keeper that these bests open.
+fn Player.new(bests: Bests = Bests {}) -> Player {
+  var player = Player.at_ladder(bests)
   expect player.press(" ").contains("Take your first step")
   player
 }
@@ -210,7 +220,7 @@ test "q quits in the middle of a jump" {
   expect player.session.has_quit()
 }
 
-test "after twenty attempts the report shows the goals and the habits, until Enter starts again" {
+test "after twenty attempts the report shows the goals and the habits, until Enter leaves it" {
   var player = Player.new()
   _ = player.press(up.repeat(4), wait: 1s)
   for _ in 0..19 {
@@ -224,7 +234,8 @@ test "after twenty attempts the report shows the goals and the habits, until Ent
     and screen.contains("shots 3, 4,")
   expect screen.contains("1 you took a fourth step")
 
-  expect player.press("\r").contains("20 to go") and player.state.game == Game.new(:rookie)
+  expect player.press("\r").contains("Best 1")
+  expect player.press(" ").contains("20 to go") and player.state.game == Game.new(:rookie)
 }
 
 test "the longest reports can be read to the end in the smallest window" {
@@ -322,6 +333,84 @@ test "a window that's briefly too small takes no shot, and doesn't move the land
   expect player.press("", wait: 1200ms).contains("In the air!")
   expect player.state.game.current.approach.fake is none
   expect player.press("", wait: 100ms).contains("LANDED WITH THE BALL!")
+}
+
+const cat_open = Bests { rookie: 14 }
+const four_steps = up.repeat(4)
+
+// The ticket's W, which scores 16 against the Rookie.
+fn winning_game() -> List<Text> {
+  List.filled_by(20, at => "{up} d{["v", "v", "c", "c", right][at % 5]} ")
+}
+
+// Each keeper's row, with a > before the one who's chosen.
+fn Player.ladder(edit self) -> List<Text> {
+  screen = @screen()
+  [4, 8, 12].map(row => screen.lines()[row].words().list().join(" "))
+}
+
+test "beating the Rookie opens the Cat, and the report says so just once" {
+  var player = Player.at_ladder()
+  expect player.ladder() == ["> The Rookie Not played", "The Cat Locked", "The Professor Locked"]
+  _ = player.press("{down} ")
+  _ = player.play(winning_game())
+  expect player.screen().contains("You scored 16")
+    and player.screen().contains("The Cat is now open.")
+
+  _ = player.press("\r")
+  expect player.ladder() == ["The Rookie Best 16", "> The Cat Not played", "The Professor Locked"]
+  _ = player.press("{up} ")
+  _ = player.play(winning_game())
+  expect player.screen().contains("You scored 16") and not player.screen().contains("open")
+}
+
+test "13 goals leave the Cat locked, 14 open him, and a worse game leaves the best alone" {
+  var player = Player.at_ladder()
+  for (shots, rows) in [
+    (0, "> The Rookie Best 0, The Cat Locked"),
+    (17, "> The Rookie Best 13, The Cat Locked"),
+    (18, "The Rookie Best 14, > The Cat Not played"),
+    (0, "The Rookie Best 14, > The Cat Not played"),
+  ] {
+    _ = player.press("{up} ")
+    _ = player.play(winning_game()[..shots] + List.filled(20 - shots, four_steps))
+    expect player.screen().contains("is now open") == (shots == 18)
+    _ = player.press("\r")
+    expect player.ladder()[..2].join(", ") == rows
+  }
+}
+
+test "beating the Cat with clean runs opens the Professor" {
+  var player = Player.new(cat_open)
+  for keys in winning_game() {
+    player.run_and_jump()
+    _ = player.play([keys.trim_prefix("{up} ")])
+  }
+
+  expect player.screen().contains("The Professor is now open.")
+  _ = player.press("\r")
+  expect player.ladder() == ["The Rookie Best 14", "The Cat Best 16", "> The Professor Not played"]
+}
+
+test "the arrows move among the open keepers without wrapping, and Space plays the chosen one" (
+  bests: Bests,
+  moves: List<Bool>,
+) {
+  var player = Player.at_ladder(bests)
+  open = [0, 1, 2].filter(rung => ([20, bests.rookie else 0, bests.cat else 0][rung]) >= 14)
+  var at = open.size - 1
+  for is_up in moves.first_items(8) {
+    _ = player.press(if is_up { up } else { down })
+    at = if is_up { max(at - 1, 0) } else { min(at + 1, open.size - 1) }
+  }
+
+  for rung, row in player.ladder() {
+    expect row.starts_with(">") == (rung == open[at])
+    expect row.ends_with("Locked") == not open.has(rung)
+  }
+
+  _ = player.press(" ")
+  expect player.state.game.keeper.rival == Rival.all[open[at]]
 }
 
 fn key_for(press: Press) -> Str {

@@ -28,6 +28,8 @@ fn main() {
   var screen = tui.Pane.new(80, 24, 0)
   wait_for(terminal, edit screen, "THE KEEPER REMEMBERS")
   terminal.add(" ".bytes)
+  wait_for(terminal, edit screen, "Not played")
+  terminal.add(" ".bytes)
   wait_for(terminal, edit screen, "Take your first step")
 
   // A step, a jump, a fake to the left and a shot to the right.
