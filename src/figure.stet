@@ -1,5 +1,6 @@
 // A player, drawn from a few joints so that one pose can be blended into another.
 import ./picture { Ink, Picture, Point, point }
+import ./rival { Rival }
 
 // The left hand and foot come first, as the screen shows them.
 pub data Pose { head: Point, hip: Point, hands: [Point; 2], feet: [Point; 2] }
@@ -8,7 +9,11 @@ pub data Kit { shirt: Ink, legs: Ink, face: Ink, hair: Ink }
 
 const skin: Ink = 223
 
-pub const keeper_kit = Kit { shirt: 46, legs: 34, face: skin, hair: 94 }
+pub table keeper_kit(wearer: Rival) -> Kit {
+  :rookie    => Kit { shirt: 46, legs: 34, face: skin, hair: 94 }
+  :cat       => Kit { shirt: 201, legs: 127, face: skin, hair: 94 }
+  :professor => Kit { shirt: 33, legs: 26, face: skin, hair: 250 }
+}
 
 // The attacker is seen from behind.
 pub const attacker_kit = Kit { shirt: 196, legs: 255, face: 180, hair: 179 }

@@ -13,7 +13,7 @@ pub fn draw(edit frame: Frame, record: Progress, chosen: Rival) {
     top = 4 + 4 * at
     is_open = record.is_open(rung)
     if rung == chosen { frame.put(1, top, ">", styles.title) }
-    frame.put(3, top, rung.title, if is_open { styles.strong } else { styles.muted })
+    frame.put(3, top, rung.title, if is_open { styles.name_of(rung) } else { styles.muted })
     frame.put_row(19, top, [standing(record, rung)])
     for row, line in rules(rung) {
       frame.put(3, top + 1 + row, line, if is_open { Style {} } else { styles.muted })

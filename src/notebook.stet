@@ -1,6 +1,7 @@
 // The panel beside the court, which lists what the keeper remembers and what he can see now.
 import extra/tui { Frame, Style }
 import ./approach { Approach }
+import ./game { Game }
 import ./keeper { Keeper, memory_size }
 import ./styles
 import ./words
@@ -8,7 +9,7 @@ import ./words
 const left = 58
 const top = 2
 
-pub fn draw(edit frame: Frame, rival: Keeper, seen: Approach) {
+pub fn draw_memory(edit frame: Frame, rival: Keeper) {
   frame.put(left, top, "HE REMEMBERS", styles.title)
   frame.put(left, top + 1, "run   fake ending", styles.muted)
   for at in 0..memory_size {
@@ -20,9 +21,21 @@ pub fn draw(edit frame: Frame, rival: Keeper, seen: Approach) {
       none => frame.put(left, top + 2 + at, "·", styles.muted)
     }
   }
+}
 
+// Shows the attempt that's under way in this game.
+pub fn draw_sight(edit frame: Frame, played: Game) {
+  seen = played.current.approach
   frame.put(left, top + memory_size + 3, "HE SEES NOW", styles.title)
   frame.put(left, top + memory_size + 4, line(seen, "?"), styles.strong)
+
+  flaws = played.keeper.flaws(seen, played.current.is_ragged())
+  var warnings = List<Text>()
+  if flaws.is_ragged { warnings.push("Ragged run") }
+  if flaws.is_stale { warnings.push("Stale fake") }
+  for at, warning in warnings {
+    frame.put(left, top + memory_size + 5 + at, warning, styles.warning)
+  }
 }
 
 fn line(seen: Approach, ending: Str) -> Text {

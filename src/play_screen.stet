@@ -16,19 +16,23 @@ const message_row = 21
 pub fn draw(edit frame: Frame, state: App, now: Duration) {
   known = state.known_game(now)
   draw_score(edit frame, known)
-  notebook.draw(edit frame, known.keeper, known.current.approach)
+  notebook.draw_memory(edit frame, known.keeper)
 
   if state.screen is :replay(replay) {
+    // This is from before the shot went into his notebook, so its own fake can't make it stale.
+    notebook.draw_sight(edit frame, replay.before)
     scene.replayed(replay, now).draw(edit frame, 0, 1)
     meter.draw(edit frame, replay.before.current, replay.started)
     draw_result(edit frame, replay, now)
   } else {
-    scene.live(state.game.current, now).draw(edit frame, 0, 1)
+    notebook.draw_sight(edit frame, state.game)
+    scene.live(state.game.current, state.game.keeper.rival, now).draw(edit frame, 0, 1)
     meter.draw(edit frame, state.game.current, now)
     draw_prompt(edit frame, state.game.current)
   }
 }
 
+// This takes two rows, of which the second has only the keeper's name, beside the court.
 pub fn draw_score(edit frame: Frame, played: Game) {
   frame.put(1, 0, "THE KEEPER REMEMBERS", styles.title)
   for at in 0..attempts_per_game {
@@ -38,6 +42,7 @@ pub fn draw_score(edit frame: Frame, played: Game) {
 
   frame.put(58, 0, "Goals {played.goals()}", styles.good)
   frame.put(68, 0, "{attempts_per_game - played.records.size} to go", Style {})
+  frame.put(58, 1, played.keeper.rival.title, styles.name_of(played.keeper.rival))
 }
 
 fn score_mark(record: Record) -> Run {

@@ -9,8 +9,8 @@ import ./styles
 import ./words
 
 pub fn show(played: Game, opened: Rival? = none) {
-  ui.canvas(height: :fixed(1), (edit frame) => play_screen.draw_score(edit frame, played))
-  ui.column(height: :fill, gap: 1, padding: (1, 1), () => {
+  ui.canvas(height: :fixed(2), (edit frame) => play_screen.draw_score(edit frame, played))
+  ui.column(height: :fill, gap: 1, padding: (1, 0), () => {
     ui.styled_text([
       Run {
         text: "FULL TIME. You scored {played.goals()} of {attempts_per_game}. ",
@@ -22,7 +22,7 @@ pub fn show(played: Game, opened: Rival? = none) {
     ui.scroll("losses", () => show_losses(played.records))
   })
 
-  ui.canvas(height: :fixed(1), (edit frame) => {
+  ui.canvas(height: :fixed(2), (edit frame) => {
     play_screen.draw_keys(edit frame, [("Enter", "choose a keeper"), ("↑ ↓", "scroll")])
   })
 }

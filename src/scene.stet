@@ -8,6 +8,7 @@ import ./figure { Pose }
 import ./game { Shot }
 import ./goal { Side, Zone }
 import ./picture { Ink, Picture, Point, point }
+import ./rival { Rival }
 
 const stride_time = 180ms
 const drop_time = 200ms
@@ -71,9 +72,9 @@ const leaping = Pose {
 }
 
 // An attempt that's under way.
-pub fn live(current: Attempt, now: Duration) -> Picture {
+pub fn live(current: Attempt, against: Rival, now: Duration) -> Picture {
   var scene = court.empty(cheer: 0)
-  waiting_keeper(current.approach).draw(edit scene, figure.keeper_kit)
+  waiting_keeper(current.approach).draw(edit scene, figure.keeper_kit(against))
   attacker = attacker_pose(current, now)
   draw_attacker(edit scene, attacker, current, now)
   if current.jump is not none { draw_aim(edit scene, current.aim) }
@@ -84,7 +85,8 @@ pub fn live(current: Attempt, now: Duration) -> Picture {
 // The end of an attempt. After a foul, everyone stops where they were.
 pub fn replayed(replay: Replay, now: Duration) -> Picture {
   ended = replay.before.current
-  :thrown(shot) = replay.record.outcome else return live(ended, replay.started)
+  against = replay.before.keeper.rival
+  :thrown(shot) = replay.record.outcome else return live(ended, against, replay.started)
 
   passed = now - replay.started
   is_cheering = replay.record.is_goal() and replay.is_decided(now) and passed < cheer_time
@@ -92,7 +94,7 @@ pub fn replayed(replay: Replay, now: Duration) -> Picture {
 
   waiting_keeper(ended.approach)
     .toward(diving_keeper(shot), progress(passed, dive_time))
-    .draw(edit scene, figure.keeper_kit)
+    .draw(edit scene, figure.keeper_kit(against))
 
   release = attacker_pose(ended, replay.started).hands[1]
   flown = progress(passed, app.flight_time)

@@ -1,5 +1,6 @@
 import extra/tui { Frame }
 import ./attempt { Move }
+import ./game { Game }
 import ./goal
 import ./picture { Backdrop }
 
@@ -37,7 +38,7 @@ test "until the throw, the aim changes nothing in the picture but its own marks"
   if aim.spin() is some(direction) { _ = aimed.play(:adjust(:spin(direction)), 600ms) }
   expect aimed.aim == aim
 
-  var scenes = [live(plain, 700ms), live(aimed, 700ms)]
+  var scenes = [live(plain, :rookie, 700ms), live(aimed, :rookie, 700ms)]
   for edit scene in scenes {
     draw_aim(edit scene, plain.aim)
     draw_aim(edit scene, aimed.aim)
@@ -93,5 +94,26 @@ test "a low middle ball passes clear of the attacker's head" {
   for frame in 0..=24 {
     ball = ball_in_flight(release, Aim { flight: :bounce(none) }, F64(frame) / 24.0)
     expect ball.distance(thrower_pose(current, thrown_at, 25ms * frame).head) >= 3.0
+  }
+}
+
+test "each keeper wears a shirt of his own, in play and on a result" {
+  against = each(Rival.all)
+  var played = Game.new(against)
+  _ = played.play(:step(:middle), 0s)
+  _ = played.play(:jump, 0s)
+  before = copy played
+  record = played.play(:shoot, each(0s, 1m)) else panic("it's thrown, or he has landed")
+  for scene in [
+    live(before.current, against, 0s),
+    replayed(Replay { before, record, started: 0s }, 1s),
+  ] {
+    var frame = Frame.new((court.columns, court.rows))
+    scene.draw(edit frame, 0, 0)
+    for other in Rival.all {
+      shirt = figure.keeper_kit(other).shirt
+      is_drawn = frame.runs().any(row => row.any(run => run.style.color == :numbered(shirt)))
+      expect is_drawn == (other == against)
+    }
   }
 }

@@ -4,6 +4,7 @@ import random
 import ./aim { Aim }
 import ./approach { Approach }
 import ./game { Game, Record }
+import ./keeper { Keeper }
 import ./progress { Bests, Progress }
 import ./referee { Call, Press, Referee, Try }
 import ./rival { Rival }
@@ -336,6 +337,7 @@ test "a window that's briefly too small takes no shot, and doesn't move the land
 }
 
 const cat_open = Bests { rookie: 14 }
+const all_open = Bests { rookie: 14, cat: 14 }
 const four_steps = up.repeat(4)
 
 // The ticket's W, which scores 16 against the Rookie.
@@ -411,6 +413,168 @@ test "the arrows move among the open keepers without wrapping, and Space plays t
 
   _ = player.press(" ")
   expect player.state.game.keeper.rival == Rival.all[open[at]]
+}
+
+// A player with all three open, who has begun a game against this one.
+fn Player.against(opponent: Rival) -> Player {
+  var player = Player.at_ladder(all_open)
+  _ = player.press("{up.repeat(2 - Int(opponent))} ")
+  player
+}
+
+// What's under HE SEES NOW.
+fn Player.sight(edit self) -> Text {
+  screen = @screen()
+  panel = screen.lines()[13..20]
+    .map(line => line.pad_end(58).char_list()[58..].map(char => "{char}").join(""))
+  expect panel[0] == "HE SEES NOW"
+  panel[1..].filter(line => not line.is_blank()).join(", ")
+}
+
+// Takes fouls until full time, and returns the report's words without their layout.
+fn Player.give_up(edit self) -> Text {
+  _ = @play(List.filled(20 - @state.game.records.size, four_steps))
+  @screen().words().list().join(" ")
+}
+
+// "short" is one ↑, "two steps" are on the beat, and "late" has the jump 750 ms after the third.
+fn Player.take_run(edit self, kind: Str) {
+  gaps: List<Duration> = match kind {
+    "clean" => [500ms, 500ms, 500ms]
+    "late" => [500ms, 500ms, 750ms]
+    "two steps" => [500ms, 500ms]
+    "short" => [500ms]
+    else => panic("that's no run")
+  }
+
+  for gap in gaps { _ = @press(up, wait: gap) }
+  expect not @sight().contains("Ragged run")
+  _ = @press(" ")
+}
+
+test "the Cat ignores a fake after a ragged run, and says so" {
+  opponent = each(Rival.rookie, Rival.cat)
+  kind = each("clean", "two steps", "late")
+  is_punished = opponent is :cat and kind != "clean"
+  var player = Player.against(opponent)
+  player.take_run(kind)
+  expect player.sight().contains("Ragged run") == is_punished
+  expect player.play(["d "])[0].starts_with(
+    if is_punished {
+      "SAVED! You went high middle. He went high left, and stretched."
+    } else {
+      "GOAL! You went high middle. He went high left."
+    }
+  )
+
+  expect player.give_up().contains("1 your run was ragged, so he ignored the fake shot 1")
+    == is_punished
+}
+
+test "a stretch with no fake is put down to that, however ragged the run" {
+  var player = Player.against(each(Rival.all))
+  _ = player.play(["{left}  "])
+  expect player.give_up().contains("1 you didn't fake, so he could stretch across shot 1")
+}
+
+test "spin gets under the Cat only after a clean run" {
+  kind = each("clean", "short")
+  var player = Player.against(:cat)
+  expect player.play(["{up} d{right} "])[0].starts_with("GOAL!")
+  player.take_run(kind)
+  result = player.play(["dv "])[0]
+  expect result.contains("You went low right. He went high right")
+  expect result.starts_with(if kind == "clean" { "GOAL!" } else { "SAVED!" })
+  expect player.give_up().contains("given the choice, you go high right shot 2*")
+    == (kind == "short")
+}
+
+// A player on the ladder, after a game against the Rookie of high left and high right in turn.
+fn Player.scouted() -> Player {
+  var player = Player.against(:rookie)
+  _ = player.play(List.filled_by(20, at => "{up} d{[left, right][at % 2]} "))
+  _ = player.press("\r")
+  player
+}
+
+test "the Professor starts with the last game's notebook, and the Cat with none" {
+  var player = Player.scouted()
+  is_cat = each(false, true)
+  screen = player.press(if is_cat { "{up} " } else { " " })
+  for at, line in screen.lines()[4..12] {
+    expect line.ends_with(if is_cat { "·" } else { "↑      ←   high {["left", "right"][at % 2]}" })
+  }
+}
+
+test "the Professor reads a first shot from his scouting, and ignores a stale fake" {
+  (kind, keys, warnings, cause) = each(
+    ("clean", "f", "", ""),
+    ("clean", "d", ", Stale fake", "he'd seen that fake too often"),
+    ("short", "d", ", Ragged run, Stale fake", "your run was ragged, so he ignored the fake"),
+    ("clean", "dc", ", Stale fake", ""),
+  )
+
+  var player = Player.scouted()
+  _ = player.press(" ")
+  player.take_run(kind)
+  expect not player.sight().contains("Stale fake")
+  _ = player.press(keys)
+  expect player.sight().ends_with("?{warnings}")
+
+  result = player.play([" "])[0]
+  expect result.starts_with(if cause == "" { "GOAL!" } else { "SAVED!" })
+  expect result.ends_with("His read: after a shot high right, you go high left (4 of 4).")
+  if cause != "" { expect player.give_up().contains("1 {cause} shot 1") }
+}
+
+test "a fake is stale from its fourth time, and what he saw stays on show through the result" {
+  var player = Player.scouted()
+  _ = player.press("{up}{up} ")
+  _ = player.give_up()
+  _ = player.press("\r ")
+  expect player.state.game.keeper == Keeper.new(:professor)
+
+  for at, (aim, result) in [(right, "GOAL!"), (right, "SAVED!"), (up, "GOAL!"), (up, "SAVED!")] {
+    sight = if at == 3 { "↑ ↑ ↑  ←   ?, Stale fake" } else { "↑ ↑ ↑  ←   ?" }
+    player.take_run("clean")
+    for (keys, wait) in [("d{aim}", 0s), (" ", 300ms), ("", 1s)] {
+      _ = player.press("{keys}", wait)
+      expect player.sight() == sight
+    }
+
+    expect player.screen().contains(result)
+    _ = player.press(" ")
+    expect player.sight().trim() == "-   ?"
+  }
+}
+
+test "what he saw stays on show after a foul too" {
+  (keys, sight) = each(("{left} f", "←      →   ?, Ragged run"), (four_steps, "↑ ↑ ↑  -   ?"))
+  var player = Player.against(:cat)
+  expect player.press(keys, wait: 3s).contains("The shot is cancelled.")
+  expect player.sight() == sight
+}
+
+test "the Rookie never shows a warning" {
+  var player = Player.new()
+  for keys in winning_game() {
+    _ = player.press(keys, wait: 1s)
+    expect player.sight() == "↑      ←   ?"
+    _ = player.press(" ")
+  }
+}
+
+test "the keeper's name shows in play, on a result and on the report" {
+  opponent = each(Rival.all)
+  var player = Player.against(opponent)
+  for screen in [
+    player.screen(),
+    player.press(four_steps, wait: 1s),
+    player.press(" "),
+    player.give_up(),
+  ] {
+    for other in Rival.all { expect screen.contains(other.title) == (other == opponent) }
+  }
 }
 
 fn key_for(press: Press) -> Str {
