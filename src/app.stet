@@ -18,8 +18,12 @@ pub data Replay { before: Game, record: Record, started: Duration }
 
 pub type Screen = intro | ladder(chosen: Rival) | playing | replay(Replay) | report
 
+// How the last finished game stands with the record's file.
+pub type Saving = done | due | failed
+
 pub type App {
   pub readonly progress: Progress,
+  pub readonly saving: Saving = :done,
   // Before a keeper is chosen, this is a game that's never played.
   pub readonly game: Game = Game.new(:rookie),
   pub readonly screen: Screen = :intro,
@@ -47,6 +51,12 @@ pub type App {
     }
   }
 
+  // A save falls due as a game is finished, and at no other time.
+  claim every method except [note_save] {
+    is_finished = (old @game.records).size < 20 and @game.records.size == 20
+    @saving == if is_finished { :due } else { old @saving }
+  }
+
   // Nothing changes an attempt that's over, or ends two at once.
   claim every method {
     @game.records == old @game.records
@@ -64,6 +74,12 @@ pub fn App.back_at_ladder(self) -> App {
   claim result.progress == @progress and result.screen == :ladder(@progress.hardest_open())
 
   App { progress: copy @progress, screen: :ladder(@progress.hardest_open()) }
+}
+
+pub fn App.note_save(edit self, has_worked: Bool) {
+  claim @saving == if has_worked { :done } else { :failed }
+
+  @saving = if has_worked { :done } else { :failed }
 }
 
 pub fn App.press(edit self, button: Button, now: Duration) {
@@ -108,6 +124,7 @@ fn App.play(edit self, move: Move, now: Duration) {
     was = copy @progress
     @progress.add_game(@game)
     @opened = @progress.opened_since(was)
+    @saving = :due
   }
 }
 

@@ -1,4 +1,5 @@
 // The player's record: the best score against each keeper, and which keepers that opens.
+import json { Json }
 import ./game { Game, attempts_per_game }
 import ./keeper { Notebook }
 import ./rival { Rival }
@@ -10,8 +11,10 @@ pub type Goals = Int where 0 <= it <= attempts_per_game
 // A best is none until a game against that keeper has been finished.
 pub data Bests { rookie: Goals? = none, cat: Goals? = none, professor: Goals? = none }
 
-// `notebook` is the one that the last finished game ended with.
+// `notebook` is the one that the last finished game ended with. Neither field has a default, so
+// that a file with other JSON in it isn't taken for a record.
 pub data Progress { bests: Bests, notebook: Notebook }
+pub Progress is Json { is_saved = true }
 
 pub fn Progress.new() -> Progress { Progress { bests: Bests {}, notebook: [] } }
 
@@ -29,6 +32,15 @@ pub fn Progress.add_game(edit self, finished: Game) {
 
   @raise_best(finished.keeper.rival, finished.goals())
   @notebook = finished.keeper.memory
+}
+
+// Takes each of the other record's bests that beats this one's.
+pub fn Progress.raise_bests(edit self, other: Progress) {
+  claim @has_bests_of(old self, other) and @notebook == old @notebook
+
+  for against in Rival.all {
+    if other.best(against) is some(goals) { @raise_best(against, goals) }
+  }
 }
 
 fn Progress.raise_best(edit self, against: Rival, goals: Goals) {
@@ -85,5 +97,12 @@ pub spec fn Progress.follows_game(self, was: Progress, finished: Game) -> Bool {
     } else {
       @best(against) == was.best(against)
     }
+  }
+}
+
+// Each best is the better of these two records', and is none only if both of those are.
+pub spec fn Progress.has_bests_of(self, one: Progress, other: Progress) -> Bool {
+  every against: Rival {
+    (@best(against) else -1) == max(one.best(against) else -1, other.best(against) else -1)
   }
 }

@@ -8,7 +8,7 @@ import ./rival { Rival }
 import ./styles
 import ./words
 
-pub fn show(played: Game, opened: Rival? = none) {
+pub fn show(played: Game, opened: Rival? = none, is_unsaved: Bool = false) {
   ui.canvas(height: :fixed(2), (edit frame) => play_screen.draw_score(edit frame, played))
   ui.column(height: :fill, gap: 1, padding: (1, 0), () => {
     ui.styled_text([
@@ -19,6 +19,10 @@ pub fn show(played: Game, opened: Rival? = none) {
       Run { text: words.rating(played.goals()) },
     ])
     if opened is some(next) { ui.label("{next.title} is now open.", style: styles.good) }
+    if is_unsaved {
+      ui.label("Your record couldn't be saved.", style: styles.bad)
+    }
+
     ui.scroll("losses", () => show_losses(played.records))
   })
 

@@ -53,7 +53,7 @@ fn show_screen(edit state: App, now: Duration) {
       ui.canvas((edit frame) => play_screen.draw(edit frame, state, now))
     }
     :report => {
-      report_screen.show(state.game, state.opened)
+      report_screen.show(state.game, state.opened, is_unsaved: state.saving is :failed)
 
       // This isn't Space, which a player who's hurrying through results would press once too often.
       if ui.is_pressed(:enter) { state = state.back_at_ladder() }

@@ -1,5 +1,6 @@
 // Types into the built program, PROGRAM, on a terminal of its own, and checks what it draws.
 import exec
+import io
 import net
 import settings
 import tasks
@@ -21,6 +22,8 @@ fn main() {
     rows: 24,
     columns: 80,
     input_permit: exec.any_input(),
+    // The script starts in an empty folder, so this keeps it away from anyone's real record.
+    settings: [exec.EnvVar { name: "HOME", value: "." }],
   }
 
   :started(child) = exec.start(program, options) else panic("it didn't start")
@@ -50,9 +53,21 @@ fn main() {
   }
 
   wait_for(terminal, edit screen, "Step again")
+
+  // Fouls to the end of the game, which is saved though its report is never shown.
+  for left in reverse 0..18 {
+    terminal.add("\x1b[A".repeat(4).bytes)
+    wait_for(terminal, edit screen, " {left} to go")
+    if left == 0 { break }
+    wait_for(terminal, edit screen, "go on")
+    terminal.add(" ".bytes)
+    wait_for(terminal, edit screen, "Take your first step")
+  }
+
   terminal.add("q".bytes)
 
   // Read to the end, since it can't end while the terminal's buffer is full.
   while tasks.limit_waits(10s, () => terminal.next()) is not none {}
   if not exec.wait_for_end(child) is :exited(0) { panic("it didn't end cleanly") }
+  if not io.read_text(".keeper-remembers").contains(`"rookie":1`) { panic("the goal wasn't saved") }
 }

@@ -1,0 +1,32 @@
+// Keeps the player's record in a file, which other windows may save to as well.
+import io
+import json
+import ./progress { Progress }
+
+// A record takes under 2 KB, so a file that's larger than this is something else.
+const max_bytes = 1 << 20
+
+// The screen is frozen while a save waits for another window's.
+const longest_wait = 3s
+
+// Returns none if the file is missing or empty.
+pub fn load(path: Path) -> Progress? {
+  parse(io.read(path, max_bytes) catch io.Error { reason: :missing, .. } { return none })
+}
+
+// Saves this record's notebook, and each of its bests that beats the file's. If the file holds
+// something other than a record, this fails and leaves it alone.
+pub fn save(path: Path, latest: Progress) {
+  // The game is over, so a signal that's stopping the program mustn't cancel this.
+  as_cleanup(() => io.update(path, max_bytes, longest_wait, had => updated(had else [], latest)))
+}
+
+fn updated(contents: [u8], latest: Progress) -> List<u8> {
+  var merged = copy latest
+  if parse(contents) is some(saved) { merged.raise_bests(saved) }
+  json.encode(merged).into_bytes()
+}
+
+fn parse(contents: [u8]) -> Progress? {
+  if contents.is_empty() { none } else { json.decode_saved<Progress>(contents) }
+}

@@ -1,0 +1,185 @@
+// These tests run the real main in windows on a simulated machine, to see what the record keeps.
+import extra/tui
+import server/scenarios { HostProcess, read_file, start_command, wait, write_file }
+import ./main
+
+const up = "\x1b[A"
+const right = "\x1b[C"
+const home_record = "/home/ann/.keeper-remembers"
+const twenty_fouls: List<Text> = List.filled(20, up.repeat(4))
+
+// The ticket's W, which scores 16 against the Rookie.
+const winning_game: List<Text> =
+  List.filled_by(20, at => "{up} d{["v", "v", "c", "c", right][at % 5]} ")
+
+// Runs a test on a simulated machine that has a home folder.
+fn at_home(scene: fn()) {
+  scenarios.run(
+    main.main,
+    autostart: false,
+    settings: ["HOME=/home/ann"],
+    files: [("/home/ann/other", "")],
+    scene,
+  )
+}
+
+// A run of the program on a terminal of its own.
+type Window { process: HostProcess, pane: tui.Pane, bytes_shown: Size = 0 }
+
+// Returns once the ladder is on show.
+fn Window.new(arguments: Str = "") -> Window {
+  process = start_command(arguments, has_terminal: true)
+  var window = Window { process, pane: tui.Pane.new(80, 24, 0) }
+  expect window.press("").contains("Teach him a habit")
+  expect window.press(" ").contains("Choose a keeper")
+  window
+}
+
+// Types the keys, waits, and returns the words that are then on the screen.
+fn Window.press(edit self, keys: Str, pause: Duration = 100ms) -> Text {
+  @process.type_text(keys)
+  wait(pause)
+  output = @process.terminal_output()
+  _ = @pane.push(output.bytes[@bytes_shown..])
+  @bytes_shown = output.size
+  @pane.frame(0).text().words().list().join(" ")
+}
+
+// Plays these attempts and goes on from each. Returns what's then on the screen.
+fn Window.play(edit self, attempts: [Text]) -> Text {
+  for keys in attempts {
+    _ = @press(keys, 950ms)
+    @process.type_text(" ")
+  }
+
+  @press("")
+}
+
+fn Window.quit(self) {
+  @process.type_text("q")
+  expect @process.wait_for_exit(10s) == 0
+}
+
+fn ladder_at_next_start(arguments: Str = "") -> Text {
+  var window = Window.new(arguments)
+  ladder = window.press("")
+  window.quit()
+  ladder
+}
+
+test "quitting after nineteen shots leaves no file" with scenarios {
+  at_home(() => {
+    var window = Window.new()
+    _ = window.press(" ")
+    expect window.play(winning_game[..19]).contains("1 to go")
+    window.quit()
+    expect read_file(home_record) is none
+  })
+}
+
+test "a game is saved as its last attempt ends, however the program is then stopped"
+    with scenarios {
+  stop = each("q with the throw", "q in flight", "Ctrl-C", "kill", "landing")
+  at_home(() => {
+    var window = Window.new()
+    _ = window.press(" ")
+    _ = window.play(winning_game[..19])
+    match stop {
+      "q with the throw" => window.process.type_text("{winning_game[19]}q")
+      "Ctrl-C" => window.process.type_text("{winning_game[19]}\x03")
+      "landing" => expect window.press("{up} ", 1s).contains("LANDED")
+      else => expect window.press(winning_game[19]).contains("1 to go")
+    }
+
+    if stop == "q in flight" { window.quit() }
+    if stop is "kill" | "landing" { window.process.signal(:kill) }
+    expect window.process.wait_for_exit(10s) is not none
+    ladder = ladder_at_next_start()
+    expect ladder.contains("The Rookie Best {if stop == "landing" { 15 } else { 16 }}")
+    expect ladder.contains("> The Cat Not played") and ladder.contains("The Professor Locked")
+  })
+}
+
+const all_open = `{"bests":{"rookie":14,"cat":14},"notebook":[]}`
+
+test "the Professor has scouted a game from before a restart" with scenarios {
+  at_home(() => {
+    write_file("named", all_open)
+    var first = Window.new("--record named")
+    _ = first.press("{up}{up} ")
+    _ = first.play(List.filled_by(20, at => "{up} d{["\x1b[D", right][at % 2]} "))
+    first.quit()
+
+    var second = Window.new("--record named")
+    expect second.press(" ").count("↑ ← high left") == 4
+    expect second.press("{up} f ", 1s)
+      .contains("His read: after a shot high right, you go high left (4 of 4).")
+    second.quit()
+    expect read_file(home_record) is none
+  })
+}
+
+test "a file that isn't a record is named and left alone" with scenarios {
+  (arguments, name) = each(("--record greeting", "greeting"), ("", home_record))
+  at_home(() => {
+    write_file(name, "hello")
+    ran = scenarios.run_command(arguments)
+    expect ran.exit_code == 1 and ran.stderr.contains(name) and ran.stdout == ""
+    expect read_file(name) == "hello"
+  })
+}
+
+test "if saving fails the report says so, and the Cat can still be played" with scenarios {
+  is_spoiled = each(false, true)
+  at_home(() => {
+    var window = Window.new(if is_spoiled { "" } else { "--record nowhere/record" })
+    _ = window.press(" ")
+    if is_spoiled { write_file(home_record, "hello") }
+    report = window.play(winning_game)
+    expect report.contains("The Cat is now open. Your record couldn't be saved.")
+    expect window.press("\r").contains("The Rookie Best 16")
+    screen = window.press(" ")
+    expect screen.contains("The Cat") and screen.contains("20 to go")
+    window.quit()
+    expect read_file(home_record) == if is_spoiled { "hello" } else { none }
+  })
+}
+
+test "the next game saves what an earlier one couldn't" with scenarios {
+  at_home(() => {
+    var window = Window.new("--record later/record")
+    _ = window.press(" ")
+    expect window.play(winning_game).contains("couldn't be saved")
+    write_file("later/other", "")
+    _ = window.press("\r ")
+    report = window.play(twenty_fouls)
+    expect report.contains("FULL TIME") and not report.contains("couldn't be saved")
+    window.quit()
+    ladder = ladder_at_next_start("--record later/record")
+    expect ladder.contains("The Rookie Best 16") and ladder.contains("The Cat Best 0")
+  })
+}
+
+test "with no home folder the game can be played, but not saved" with scenarios {
+  scenarios.run(main.main, autostart: false, () => {
+    var window = Window.new()
+    _ = window.press(" ")
+    expect window.play(twenty_fouls).contains("Your record couldn't be saved.")
+    window.quit()
+  })
+}
+
+test "a worse game in a second window doesn't lower the best" with scenarios {
+  at_home(() => {
+    var first = Window.new(), second = Window.new()
+    _ = first.press(" ")
+    _ = second.press(" ")
+    report = first.play(winning_game)
+    expect report.contains("You scored 16") and not report.contains("couldn't be saved")
+    first.quit()
+    expect not second.play(twenty_fouls).contains("is now open")
+    second.quit()
+    ladder = ladder_at_next_start()
+    expect ladder.contains("The Rookie Best 16") and ladder.contains("The Cat Not played")
+  })
+}
