@@ -42,8 +42,8 @@ pub type App {
   claim @progress.is_open(@game.keeper.rival)
   claim if @screen is :ladder(chosen) { @progress.is_open(chosen) }
 
-  // The record changes as the twentieth attempt ends, and at no other time.
-  claim every method {
+  // The record changes as the twentieth attempt ends, and otherwise only by another window's game.
+  claim every method except [catch_up] {
     if (old @game.records).size < 20 and @game.records.size == 20 {
       @progress.follows_game(old @progress, @game)
     } else {
@@ -73,13 +73,25 @@ pub fn App.new(record: Progress) -> App {
 pub fn App.back_at_ladder(self) -> App {
   claim result.progress == @progress and result.screen == :ladder(@progress.hardest_open())
 
-  App { progress: copy @progress, screen: :ladder(@progress.hardest_open()) }
+  App { progress: copy @progress, saving: @saving, screen: :ladder(@progress.hardest_open()) }
 }
 
 pub fn App.note_save(edit self, has_worked: Bool) {
   claim @saving == if has_worked { :done } else { :failed }
 
   @saving = if has_worked { :done } else { :failed }
+}
+
+pub fn App.is_in_game(self) -> Bool { @screen is :playing | :replay(_) }
+
+// Takes in the saved record, which has the games that other windows have finished.
+pub fn App.catch_up(edit self, saved: Progress) {
+  claim @progress.has_bests_of(old @progress, saved)
+  claim @progress.notebook == if @saving is :done { saved.notebook } else { old @progress.notebook }
+  claim @game == old @game and @screen == old @screen
+
+  @progress.raise_bests(saved)
+  if @saving is :done { @progress.notebook = saved.notebook }
 }
 
 pub fn App.press(edit self, button: Button, now: Duration) {

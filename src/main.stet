@@ -27,6 +27,14 @@ fn record_path(options: Options) -> Path? {
   options.record?.path() else settings.path("HOME/.keeper-remembers")
 }
 
+// This comes before every pass of the view, so a game starts from the latest record. A file that
+// has become unreadable is passed over here, and the report tells of it when the next save fails.
+fn catch_up_between_games(edit app: App, record: Path?) {
+  if app.is_in_game() { return }
+  saved = progress_file.load(record else return) catch _ { return }
+  app.catch_up(saved else return)
+}
+
 // This follows every pass of the view, so a game is saved before any later key can quit.
 fn save_if_due(edit app: App, record: Path?) {
   if app.saving is not :due { return }
@@ -39,6 +47,7 @@ fn save_if_due(edit app: App, record: Path?) {
 fn run_on_screen(edit app: App, record: Path?) -> ui.Ending {
   (ending, received) = terminal.full_screen(time_to_stop, screen => with ScreenIo = screen.io() {
     ui.run(edit app, ui.Options { uses_mouse: false }, (edit draft, edit provider) => {
+      catch_up_between_games(edit draft, record)
       with ui.View = edit provider { view.show(edit draft) }
       save_if_due(edit draft, record)
     })

@@ -17,9 +17,7 @@ pub fn show(edit state: App) {
   if ui.is_pressed(:char('q')) or ui.is_pressed(:char('Q')) { ui.quit() }
 
   // This is outside the test of the window's size, so that a jump comes down even if it's hidden.
-  if state.screen is :playing | :replay(_) and ui.every("frame", frame_time) {
-    state.tick(ui.elapsed())
-  }
+  if state.is_in_game() and ui.every("frame", frame_time) { state.tick(ui.elapsed()) }
 
   ui.with_size((columns, rows) => {
     if columns < screen_columns or rows < screen_rows {

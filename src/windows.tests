@@ -183,3 +183,31 @@ test "a worse game in a second window doesn't lower the best" with scenarios {
     expect ladder.contains("The Rookie Best 16") and ladder.contains("The Cat Not played")
   })
 }
+
+test "a window that was already open sees another's best, and scouts its game" with scenarios {
+  at_home(() => {
+    write_file(home_record, all_open)
+    var first = Window.new(), second = Window.new()
+    _ = first.press("{up}{up} ")
+    _ = first.play(winning_game)
+    first.quit()
+    if each(false, true) { expect second.press("x").contains("The Rookie Best 16") }
+    expect second.press(" ").count("↑ ← low left") == 4
+    second.quit()
+  })
+}
+
+test "the Professor scouts a game that couldn't be saved, and not the file's older one"
+    with scenarios {
+  at_home(() => {
+    write_file(home_record, all_open)
+    var window = Window.new()
+    _ = window.press("{up}{up} ")
+    scenarios.main_host().edit_disk((edit disk) => disk.free_bytes = 0)
+    expect window.play(winning_game).contains("couldn't be saved")
+    expect window.press("\r").contains("The Rookie Best 16")
+    expect window.press(" ").count("↑ ← low left") == 4
+    window.quit()
+    expect read_file(home_record) == all_open
+  })
+}
