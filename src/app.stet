@@ -57,6 +57,9 @@ pub type App {
     @saving == if is_finished { :due } else { old @saving }
   }
 
+  // The report only announces a keeper who's open.
+  claim if @opened is some(next) { @progress.is_open(next) }
+
   // Nothing changes an attempt that's over, or ends two at once.
   claim every method {
     @game.records == old @game.records

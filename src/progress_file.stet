@@ -22,11 +22,25 @@ pub fn save(path: Path, latest: Progress) {
 }
 
 fn updated(contents: [u8], latest: Progress) -> List<u8> {
+  // Nothing is written over a file that isn't a record.
+  claim if succeeds { parse(contents) succeeds }
+
+  // What's written has the latest notebook, and no best that the file had is lower in it.
+  claim if succeeds {
+    any now: Progress {
+      json.spells(result, now)
+        and now.notebook == latest.notebook
+        and now.has_bests_of(latest, parse(contents) else latest)
+    }
+  }
+
   var merged = copy latest
   if parse(contents) is some(saved) { merged.raise_bests(saved) }
   json.encode(merged).into_bytes()
 }
 
 fn parse(contents: [u8]) -> Progress? {
+  claim (succeeds and result is none) == contents.is_empty()
+
   if contents.is_empty() { none } else { json.decode_saved<Progress>(contents) }
 }
