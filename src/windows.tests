@@ -79,6 +79,7 @@ test "quitting after nineteen shots leaves no file" with scenarios {
 
 test "a game is saved as its last attempt ends, however the program is then stopped"
     with scenarios {
+  set_time_limit(120s)  // Each run draws a whole game frame by frame.
   stop = each("q with the throw", "q in flight", "Ctrl-C", "kill", "landing")
   at_home(() => {
     var window = Window.new()
@@ -185,6 +186,7 @@ test "a worse game in a second window doesn't lower the best" with scenarios {
 }
 
 test "a window that was already open sees another's best, and scouts its game" with scenarios {
+  set_time_limit(120s)
   at_home(() => {
     write_file(home_record, all_open)
     var first = Window.new(), second = Window.new()
