@@ -1,19 +1,26 @@
 # Notes
 
+## Open question
+- Should a stutter count toward the fourth step? The ticket allows one "at any time between my first step and my jump", but also calls it a step and one of the three, and doesn't lift rule 3. So it counts, and ↑ ↑ ↑ ↓ and ↑ ↓ ↑ ↑ are both fouls. That leaves no way to save a hesitation after the third step. If it didn't count, a run with a stutter could still earn the longest jump, so it would have no price.
+
 ## Rules that must always hold
 1. No keeper ever peeks. His dive is the same wherever I aim and however I spin the ball.
 2. The keeper dives for the ending that has most often followed something he can see me doing now, and the counts that he quotes are true of his memory, scouted shots included. If all the sure cues agree on an ending, he dives for it.
-3. A fourth step always cancels my shot, and costs me exactly one attempt.
+3. A fourth step always cancels my shot, and costs me exactly one attempt. A stutter counts as a step.
 4. Landing with the ball always cancels my shot, and costs me exactly one attempt. A shot that I release in the air is never cancelled.
 5. A game is twenty attempts, and nothing that I press later changes an earlier one.
 6. The final report accounts for each attempt once: as a goal, or under the thing that gave it away. A shot under a habit has a star exactly when it didn't end where that habit says.
 7. Only a finished game changes my record, and no saved best ever falls, even with two windows open or if the program is killed while saving.
 8. The Rookie is always open. The Cat and the Professor are each open exactly when my best against the keeper before is 14 or more.
 9. A file that can't be read as a record is never overwritten.
+10. The zone that the keeper dives for, and what he remembers of a shot, are the same with a stutter as without it.
+11. A stutter never adds time in the air, and never mends a step that was marked early or late.
 
 ## Other rules
-- The beat is 500 ms after the previous step. A step or jump within 70 ms of it adds 450 ms in the air, and one within 160 ms adds 250 ms. A jump lasts 900 ms with none of those, and 2,250 ms at best.
+- The beat is 500 ms after the previous step or stutter. A step or jump within 70 ms of it adds 450 ms in the air, and one within 160 ms adds 250 ms. A jump lasts 900 ms with none of those, and 2,250 ms at best.
 - A jump may follow one or two steps, as well as three.
+- A stutter earns no lift, but the step or jump after it earns its own as usual. So a jump after a stutter lasts 1,800 ms at best.
+- A second ↓ on the ground isn't a step. It neither restarts the beat nor is a foul.
 - Standing still is no foul. A late step only earns no lift.
 - A shot at the very moment of landing is too late.
 - A jump has one fake, and the first counts.
@@ -24,7 +31,7 @@
 - A cue is *sure* if it's on show now, it's in his memory at least twice, and it had the same ending every time. The best sure cue is the one seen most often, and a tie goes to the earlier in the list. If it points to a different ending than the strongest cue, he dives for that ending and quotes the sure cue. Otherwise he follows and quotes the strongest.
 - With nothing to count, he goes high toward the fake, or else toward the last step. Nothing in the game is random.
 - He stops a ball in the zone that he dives for. He also stops one above or below it unless it spins, and one next to it at the same height unless you faked.
-- A run is *ragged* if it has fewer than three steps, or a step or jump marked early or late. After one, the Cat and the Professor reach as if there were neither fake nor spin. Spin still bends the ball, and they still see and count the fake.
+- A run is *ragged* if it has fewer than three steps, counting a stutter, or a step or jump marked early or late. After one, the Cat and the Professor reach as if there were neither fake nor spin. Spin still bends the ball, and they still see and count the fake.
 - A fake is *stale* if it's to a side that's already in the notebook three times or more. It doesn't throw the Professor off balance, but spin still beats him.
 - The Professor starts with the notebook that my last finished game ended with, against any keeper, and reads me as if that game had gone on. So twenty fouls against him leave it as it was, and against the others leave it empty. The Rookie and the Cat start empty.
 - HE SEES NOW shows "Ragged run" from the jump and "Stale fake" from the fake, if this keeper punishes them. The run, the fake and the warnings stay as they were through the attempt's result, even for a foul.
@@ -37,6 +44,7 @@
 - During an attempt, an arrow with Shift does just what the plain arrow does. An arrow with Ctrl or Alt, with or without Shift, does nothing.
 - A key counts from when the game reads its last byte. An arrow whose bytes arrive apart is still that arrow, with or without Shift, but on a link too slow for the picture, keys are read late and a shot can miss the landing.
 - If an arrow with Shift, Ctrl or Alt stalls for over a second after three or more of its bytes came together, those are dropped and the rest is read as typing.
+- In a stutter the attacker lifts a foot, and neither he nor the keeper is moved by it.
 - The attacker, and the ball in his hand, are never drawn in the goal mouth.
 - The ladder's choice starts on the hardest open keeper. ↑ and ↓ move among the open ones without wrapping.
 - A game is finished, and saved, as its twentieth attempt ends, even if I quit before the report. A game with no goals is "Best 0".
