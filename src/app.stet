@@ -148,7 +148,7 @@ fn move_for(button: Button, is_in_air: Bool) -> Move {
     :left => if is_in_air { :adjust(:shift(:left)) } else { :step(:left) }
     :right => if is_in_air { :adjust(:shift(:right)) } else { :step(:right) }
     :up => if is_in_air { :adjust(:raise) } else { :step(:middle) }
-    :down => :adjust(:lower)
+    :down => if is_in_air { :adjust(:lower) } else { :stutter }
     :action => if is_in_air { :shoot } else { :jump }
     :fake(direction) => :fake(direction)
     :spin(direction) => :adjust(:spin(direction))
@@ -188,8 +188,8 @@ pub spec fn App.follows_press_in_play(self, was: App, button: Button, now: Durat
   if before.has_landed(now) {
     @has_just_ended(was, now) and outcome == :cancelled(:landed)
   } else if before.jump is none
-      and before.approach.steps.size == 3
-      and step_of(button) is not none {
+      and before.steps_taken() == 3
+      and (step_of(button) is not none or stutters(button, before)) {
     @has_just_ended(was, now) and outcome == :cancelled(:fourth_step)
   } else if before.is_in_air(now) and button is :action {
     @has_just_ended(was, now)
@@ -240,6 +240,10 @@ pub spec fn step_of(button: Button) -> Side? {
   }
 }
 
+pub spec fn stutters(button: Button, current: Attempt) -> Bool {
+  button is :down and current.can_stutter()
+}
+
 // Nothing calls this. It proves that the keeper can't tell two attackers apart by how they aim and
 // spin: after a frame and a button each, they still look alike, or both have met the same dive. The
 // buttons may differ if both only aim or spin, and the aims may differ to begin with.
@@ -279,6 +283,7 @@ pub spec fn look_alike(one: App, other: App) -> Bool {
 }
 
 pub spec fn only_aims(button: Button, current: Attempt) -> Bool {
+  if stutters(button, current) { return false }
   button is :down | :spin(_) or (button is :left | :right | :up and current.jump is not none)
 }
 

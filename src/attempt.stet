@@ -6,7 +6,7 @@ import ./goal { Direction, Side }
 import ./rhythm { Timing }
 
 // `wait` only lets time pass.
-pub type Move = step(Side) | jump | fake(Direction) | adjust(Adjustment) | shoot | wait
+pub type Move = step(Side) | stutter | jump | fake(Direction) | adjust(Adjustment) | shoot | wait
 
 pub type Foul = fourth_step | landed
 
@@ -17,14 +17,17 @@ pub data Jump { takes_off: Duration, lands: Duration }
 pub type Attempt {
   pub readonly approach: Approach = Approach {},
   pub readonly aim: Aim = Aim {},
-  // One for each step after the first, and one for the jump.
+  // One for each step after the first, including a stutter, and one for the jump.
   pub readonly timings: List<Timing> = [],
+  // The beat runs from the last step, even if that was a stutter.
   pub readonly last_step_at: Duration = 0s,
+  // A stride is a step that goes somewhere.
+  pub readonly last_stride_at: Duration = 0s,
   pub readonly jump: Jump? = none,
 }
   // No more than three timings add lift, which is what limits a jump.
-  claim @timings.size
-    == if @jump is none { max(@approach.steps.size - 1, 0) } else { @approach.steps.size }
+  claim @steps_taken() <= 3
+  claim @timings.size == if @jump is none { max(@steps_taken() - 1, 0) } else { @steps_taken() }
 
 pub fn Attempt.new() -> Attempt {
   claim result.approach.steps.is_empty() and result.approach.fake is none and result.jump is none
@@ -70,10 +73,16 @@ fn Attempt.play_on_ground(edit self, move: Move, now: Duration) -> End? {
   proved require @jump is none
 
   match move {
-    :step(_) if @approach.steps.size == max_steps => return :cancelled(:fourth_step)
+    :stutter if not @has_started() or @has_stuttered() => {}
+    :step(_) | :stutter if @steps_taken() == max_steps => return :cancelled(:fourth_step)
     :step(side) => {
       if @has_started() { @timings.push(rhythm.judge(now - @last_step_at)) }
       @approach.steps.push(side)
+      @last_step_at = now
+      @last_stride_at = now
+    }
+    :stutter => {
+      @timings.push(:stutter)
       @last_step_at = now
     }
     :jump if @has_started() => {
@@ -91,7 +100,7 @@ fn Attempt.play_in_air(edit self, move: Move) -> End? {
     :shoot => return :thrown
     :fake(direction) => if @approach.fake is none { @approach.fake = direction }
     :adjust(adjustment) => @aim.adjust(adjustment)
-    :step(_) | :jump | :wait => {}
+    :step(_) | :stutter | :jump | :wait => {}
   }
 
   none
@@ -99,21 +108,33 @@ fn Attempt.play_in_air(edit self, move: Move) -> End? {
 
 pub fn Attempt.has_started(self) -> Bool { not @approach.steps.is_empty() }
 
+pub fn Attempt.has_stuttered(self) -> Bool { @timings.has(:stutter) }
+
+// A stutter is one of the three steps, though the keeper doesn't see it.
+pub fn Attempt.steps_taken(self) -> Size {
+  @approach.steps.size + if @has_stuttered() { 1 } else { 0 }
+}
+
 // A run is judged at the jump, so one that's still on the ground isn't ragged.
 pub fn Attempt.is_ragged(self) -> Bool {
   claim result == (@jump is not none and not @is_clean_run())
 
   @jump is not none
-    and (@approach.steps.size < max_steps or @timings.any(timing => timing is :early | :late))
+    and (@steps_taken() < max_steps or @timings.any(timing => timing is :early | :late))
 }
 
-// Three steps, with the last two and the jump each marked good or perfect.
+// Three steps, with the last two and the jump each marked good, perfect or as a stutter.
 pub spec fn Attempt.is_clean_run(self) -> Bool {
-  @approach.steps.size == 3 and every timing in @timings { timing is :good | :perfect }
+  @steps_taken() == 3 and every timing in @timings { timing is :good | :perfect | :stutter }
 }
 
 pub spec fn Attempt.is_fourth_step(self, move: Move) -> Bool {
-  move is :step(_) and @jump is none and @approach.steps.size == 3
+  is_step = (move is :step(_) and @jump is none) or (move is :stutter and @can_stutter())
+  is_step and @steps_taken() == 3
+}
+
+pub spec fn Attempt.can_stutter(self) -> Bool {
+  @jump is none and @approach.steps.size > 0 and not @timings.has(:stutter)
 }
 
 pub spec fn Attempt.is_in_air(self, now: Duration) -> Bool {

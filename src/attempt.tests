@@ -82,3 +82,22 @@ test "a run of one or two steps is ragged, even on the beat" {
   _ = attempt.play(:jump, 500ms * count)
   expect attempt.is_ragged()
 }
+
+test "a stutter is never early or late, earns nothing, and starts the beat again" {
+  at = each(0ms, 339ms, 400ms, 500ms, 661ms, 1h)
+  var attempt = after_steps(1)
+  _ = attempt.play(:stutter, at)
+  _ = attempt.play(:step(:middle), at + 500ms)
+  _ = attempt.play(:jump, at + 1s)
+  expect attempt.timings == [:stutter, :perfect, :perfect] and not attempt.is_ragged()
+  expect attempt.jump?.lands == at + 1s + 1800ms
+}
+
+test "nobody stutters before the first step, twice or in the air" {
+  var stuttered = after_steps(each(1, 2))
+  _ = stuttered.play(:stutter, 1s)
+  for before in [Attempt.new(), stuttered, after_perfect_jump()] {
+    var attempt = copy before
+    expect attempt.play(:stutter, 2s) is none and attempt == before
+  }
+}

@@ -42,9 +42,9 @@ fn draw_air(edit frame: Frame, jump: Jump, now: Duration) {
 }
 
 table track(timing: Timing) -> Str {
-  :early or :late => "─"
-  :good           => "░"
-  :perfect        => "▒"
+  :early or :late or :stutter => "─"
+  :good                       => "░"
+  :perfect                    => "▒"
 }
 
 fn timing_style(timing: Timing) -> Style {
@@ -52,5 +52,6 @@ fn timing_style(timing: Timing) -> Style {
     :early | :late => styles.bad
     :good => styles.warning
     :perfect => styles.good
+    :stutter => styles.strong
   }
 }

@@ -64,7 +64,7 @@ fn draw_prompt(edit frame: Frame, current: Attempt) {
     ])
   }
 
-  prompt = match current.approach.steps.size {
+  prompt = match current.steps_taken() {
     0 => "Take your first step when you're ready."
     approach.max_steps => "Now jump, on the green!"
     else => "Step again as the marker crosses the green."

@@ -19,6 +19,7 @@ pub data Referee {
   now: Int = 0,
   phase: Phase = :ground(0, 0),
   current: Try = Try {},
+  stutters: Int = 0,
   calls: List<(Call, Try)> = [],
 }
 
@@ -29,7 +30,11 @@ pub fn Referee.wait(edit self, ms: Int) {
 
 pub fn Referee.press(edit self, press: Press) {
   match @phase {
-    :ground(last_step_at, lift) => @press_on_ground(press, lift + @lift_since(last_step_at))
+    :ground(last_step_at, lift) => if press is :down {
+      @stutter(lift)
+    } else {
+      @press_on_ground(press, lift + @lift_since(last_step_at))
+    }
     :air(_) => @press_in_air(press)
     :result(since) => if press is :space and @now - since >= 900 {
       @phase = if @calls.size == 20 { :over } else { :ground(0, 0) }
@@ -41,8 +46,15 @@ pub fn Referee.press(edit self, press: Press) {
 fn Referee.press_on_ground(edit self, press: Press, lift: Int) {
   if press is :space and not @current.steps.is_empty() { @phase = :air(@now + 900 + lift) }
   side = [Press.left, :up, :right].find(press) else return
-  if @current.steps.size == 3 { return @call(:fourth_step) }
+  if @current.steps.size + @stutters == 3 { return @call(:fourth_step) }
   @current.steps.push(side - 1)
+  @phase = :ground(@now, lift)
+}
+
+fn Referee.stutter(edit self, lift: Int) {
+  if @current.steps.is_empty() or @stutters == 1 { return }
+  if @current.steps.size == 3 { return @call(:fourth_step) }
+  @stutters = 1
   @phase = :ground(@now, lift)
 }
 
@@ -71,5 +83,6 @@ fn Referee.lift_since(self, last_step_at: Int) -> Int {
 
 fn Referee.call(edit self, call: Call) {
   @calls.push((call, replace(edit @current, Try {})))
+  @stutters = 0
   @phase = :result(@now)
 }

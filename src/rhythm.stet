@@ -7,11 +7,13 @@ const perfect_margin = 70ms
 const good_margin = 160ms
 const shortest_hang = 900ms
 
+// A stutter is marked as one whenever it comes, so `judge` never returns that.
 pub table Timing | lift: Duration {
   early          | 0ms
   good           | 250ms
   perfect        | 450ms
   late           | 0ms
+  stutter        | 0ms
 }
 
 pub fn judge(since_last_step: Duration) -> Timing {

@@ -174,7 +174,7 @@ fn attacker_pose(current: Attempt, now: Duration) -> Pose {
   jump = current.jump else {
     var pose = running.moved(ground.x, ground.y)
     if current.has_started() and now - current.last_step_at < stride_time {
-      pose.feet[current.approach.steps.size % 2].y -= 2.0
+      pose.feet[current.steps_taken() % 2].y -= 2.0
     }
 
     return pose
@@ -202,7 +202,7 @@ fn thrower_pose(ended: Attempt, thrown_at: Duration, passed: Duration) -> Pose {
 
 fn ground_below(current: Attempt, now: Duration) -> Point {
   steps = current.approach.steps
-  stride = progress(now - current.last_step_at, stride_time)
+  stride = progress(now - current.last_stride_at, stride_time)
   footing(steps.first_items(max(steps.size - 1, 0))).toward(footing(steps), stride)
 }
 

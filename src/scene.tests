@@ -19,6 +19,23 @@ test "the attacker is off the ground until the moment of landing" {
   expect attacker_pose(current, 1850ms).feet[0].y == ground_below(current, 1850ms).y
 }
 
+test "a stutter lifts the other foot, and neither repeats a stride nor cuts one short" {
+  var plain = Attempt.new()
+  _ = plain.play(:step(each(Side.all)), 1s)
+  expect ground_below(plain, 1s) == footing([])
+  expect attacker_pose(plain, 1s).feet[1].y < attacker_pose(plain, 1s).feet[0].y
+
+  at = each(1100ms, 2s)
+  var stuttered = copy plain
+  _ = stuttered.play(:stutter, at)
+  expect attacker_pose(stuttered, at).feet[0].y < attacker_pose(stuttered, at).feet[1].y
+  for now in [at, at + 50ms] {
+    expect ground_below(stuttered, now) == ground_below(plain, now)
+  }
+
+  expect live(stuttered, :cat, at + stride_time) == live(plain, :cat, at + stride_time)
+}
+
 test "the keeper is drawn touching the ball exactly when he saves it" (shot: Shot) {
   keeper = diving_keeper(shot)
   ball = ball_in_flight(point(30.0, 20.0), shot.aim, 1.0)

@@ -16,6 +16,7 @@ const down = "\x1b[B"
 const shift_left = "\x1b[1;2D"
 const shift_right = "\x1b[1;2C"
 const shift_up = "\x1b[1;2A"
+const shift_down = "\x1b[1;2B"
 
 type Player { state: App, session: ui.Session }
 
@@ -577,6 +578,102 @@ test "the keeper's name shows in play, on a result and on the report" {
   }
 }
 
+// Presses the first key, and then each of the others that long after the one before.
+fn Player.run(edit self, first: Str, others: [(Str, Duration)]) {
+  _ = @press(first)
+  for (key, gap) in others {
+    _ = @press("", wait: gap)
+    _ = @press(key)
+  }
+}
+
+// The words beside the meter.
+fn Player.marks(edit self) -> Text {
+  screen = @screen()
+  screen.lines()[20].words().list()[2..].join(" ")
+}
+
+fn Player.hang_time(self) -> Duration? {
+  @state.game.current.jump.map(jump => jump.lands - jump.takes_off)
+}
+
+test "a stutter saves a run that a late step would have made ragged" {
+  opponent = each(Rival.all)
+  var player = Player.against(opponent)
+  player.run(up, [(down, 900ms), (up, 500ms), (" ", 500ms)])
+  expect player.marks() == "stutter perfect perfect" and player.hang_time() == 1800ms
+  expect player.sight() == "↑ ↑    -   ?"
+  expect player.play(["d "])[0].starts_with("GOAL! You went high middle. He went high left.")
+}
+
+test "a late step in place of the stutter is ragged, and the same shot is saved" {
+  var player = Player.against(:cat)
+  player.run(up, [(up, 900ms), (up, 500ms), (" ", 500ms)])
+  expect player.marks() == "late perfect perfect" and player.sight() == "↑ ↑ ↑  -   ?, Ragged run"
+  expect player.play(["d "])[0].starts_with("SAVED!")
+}
+
+test "a stutter can be the third step, and he follows the step before it" {
+  var player = Player.against(:cat)
+  player.run(left, [(right, 500ms), (down, 2s)])
+  expect player.screen().contains("Now jump, on the green!") and player.screen().contains("Beat █")
+
+  player.run("", [(" ", 620ms)])
+  expect player.marks() == "perfect stutter good" and player.hang_time() == 1600ms
+  expect player.sight() == "← →    -   ?"
+  expect player.play(["{right} "])[0].starts_with("SAVED! You went high right, and so did he.")
+  expect player.screen().lines()[4].ends_with("← →    -   high right")
+}
+
+test "a stutter doesn't mend a late step before it or after it" {
+  (second, third, marks) = each(
+    ((up, 900ms), (down, 500ms), "late stutter perfect"),
+    ((down, 100ms), (up, 900ms), "stutter late perfect"),
+  )
+
+  var player = Player.against(:cat)
+  player.run(up, [second, third, (" ", 500ms)])
+  expect player.marks() == marks and player.hang_time() == 1350ms
+  expect player.sight() == "↑ ↑    -   ?, Ragged run"
+}
+
+test "a second ↓ does nothing, and a step and a stutter are too short a run" {
+  var player = Player.against(:cat)
+  player.run(up, [(down, 500ms), (down, 300ms), (" ", 200ms)])
+  expect player.marks() == "stutter perfect" and player.hang_time() == 1350ms
+  expect player.sight() == "↑      -   ?, Ragged run"
+}
+
+test "↓ does nothing before a step, then stutters and then aims low, all with Shift held" {
+  var player = Player.against(:cat)
+  expect player.press(each(down, shift_down)).contains("Take your first step when you're ready.")
+  player.run(shift_up, [(shift_down, 900ms), (shift_up, 500ms), (" ", 500ms)])
+  expect player.marks() == "stutter perfect perfect"
+  expect player.play(["D{shift_down} "])[0]
+    .starts_with("GOAL! You went low middle. He went high left.")
+}
+
+test "he reads a run with a stutter as the run without it, and so does the report" {
+  to_left = "{left}{right} {left} "
+  to_right = "{up}{right} {right} "
+  var player = Player.new()
+  result = player.play([to_left, to_left, to_right, to_right, "{left}{down}{right} {left} "])[4]
+  expect result.starts_with("SAVED!")
+  expect result.ends_with("His read: after running ← →, you go high left (2 of 2).")
+  expect player.give_up().contains("1 after running ← →, you go high left shot 5")
+}
+
+test "a fourth step is a foul when any of the four is a stutter, and the next attempt has its own" {
+  var keys = List.filled(4, up)
+  keys[each(1, 2, 3)] = down
+  var player = Player.new()
+  screen = player.press(keys.join(""), wait: 1s)
+  expect screen.contains("TOO MANY STEPS!") and screen.contains("19 to go")
+
+  _ = player.press(" {up}{down}")
+  expect player.marks() == "stutter"
+}
+
 fn key_for(press: Press) -> Str {
   match press {
     :left => left
@@ -667,8 +764,8 @@ test "a slip of the finger onto Esc, [ or O doesn't change the next key" {
 type Frames = Int where 1 <= it <= 40
 
 // Steps and Space have cases of their own, so that many attempts get into the air and end there.
-type Action = step(Stride) | space | press(Press) | pause(Frames) | hidden(Press, Frames)
-type Stride = left | up | right
+type Action = step(Arrow) | space | press(Press) | pause(Frames) | hidden(Press, Frames)
+type Arrow = left | up | right | down
 
 fn as_try(approach: Approach, aim: Aim) -> Try {
   Try {
@@ -689,7 +786,7 @@ fn expect_called(record: Record, call: Call, made: Try) {
 
 fn Player.act(edit self, edit model: Referee, action: Action) {
   match action {
-    :step(stride) => @act(edit model, :press(Press.from_name(stride.name) else panic("it's a key")))
+    :step(arrow) => @act(edit model, :press(Press.from_name(arrow.name) else panic("it's a key")))
     :space => @act(edit model, :press(:space))
     :press(press) => {
       _ = @press(key_for(press))
@@ -715,6 +812,7 @@ fn Player.expect_to_agree(edit self, model: Referee) {
   expect played.records.size == model.calls.size
   for at, (call, made) in model.calls { expect_called(played.records[at], call, made) }
   expect as_try(played.current.approach, played.current.aim) == model.current
+  expect played.current.timings.count(timing => timing is :stutter) == model.stutters
 
   match model.phase {
     :ground(_, _) => expect screen.contains("Space jump")
@@ -740,7 +838,7 @@ test "the referee agrees over whole games" {
   var rng = random.new(each(1, 2, 3)), player = Player.new(), model = Referee {}
   while model.phase is not :over {
     action: Action = match rng.below(8) {
-      0 | 1 => :step(Stride.all[rng.below(3)])
+      0 | 1 => :step(Arrow.all[rng.below(4)])
       2 | 3 => :space
       4 | 5 => :press(Press.all[rng.below(9)])
       6 => :pause(1 + rng.below(40))
