@@ -71,7 +71,7 @@ fn draw_prompt(edit frame: Frame, current: Attempt) {
   }
 
   frame.put(1, message_row, prompt, styles.strong)
-  draw_keys(edit frame, [("← ↑ →", "step"), ("Space", "jump")])
+  draw_keys(edit frame, [("← ↑ →", "step"), ("↓", "stutter"), ("Space", "jump")])
 }
 
 fn draw_result(edit frame: Frame, replay: Replay, now: Duration) {

@@ -674,6 +674,22 @@ test "a fourth step is a foul when any of the four is a stutter, and the next at
   expect player.marks() == "stutter"
 }
 
+test "the first screen says what a stutter is for and what it costs, in the smallest window" {
+  var player = Player { state: App.new(Progress.new()), session: ui.Session.new((80, 24)) }
+  screen = player.screen()
+  expect screen.contains("Stutter  ↓       Lost the beat? Step on the spot, once, to restart it.")
+  expect screen.contains("It's one of your three steps, and earns no time in the air.")
+  expect screen.contains("but never a stutter, aim or spin.")
+  expect screen.lines()[20..].map(line => "{line.trim()}")
+    == ["Teach him a habit, and then break it.", "", "", "Space start   Q quit"]
+}
+
+test "the foot of the screen offers the stutter on the ground" {
+  var player = Player.new()
+  screen = player.press(each("", "{up}", "{up}{down}", up.repeat(3)))
+  expect screen.lines()[23].trim() == "← ↑ → step   ↓ stutter   Space jump   Q quit"
+}
+
 fn key_for(press: Press) -> Str {
   match press {
     :left => left

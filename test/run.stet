@@ -54,6 +54,10 @@ fn main() {
 
   wait_for(terminal, edit screen, "Step again")
 
+  // A stutter and another step make three.
+  terminal.add("\x1b[B\x1b[A".bytes)
+  wait_for(terminal, edit screen, "Now jump")
+
   // Fouls to the end of the game, which is saved though its report is never shown.
   for left in reverse 0..18 {
     terminal.add("\x1b[A".repeat(4).bytes)
