@@ -214,12 +214,15 @@ pub spec fn App.has_just_ended(self, was: App, now: Duration) -> Bool {
     and @game.current == Attempt.new()
 }
 
-// On the ground each arrow is a step, and Space jumps once there's been one. In the air only the
-// first fake shows, and nothing puts off the landing.
+// On the ground ↓ stutters if it may, each other arrow is a step, and Space jumps once there's been
+// one. In the air only the first fake shows, and nothing puts off the landing.
 pub spec fn carries_on(before: Attempt, button: Button, now: Duration, after: Attempt) -> Bool {
-  if before.jump is none {
+  if before.jump is none and button is :down {
+    if before.can_stutter() { after.follows_stutter(before, now) } else { after == before }
+  } else if before.jump is none {
     steps = before.approach.steps
     after.approach.steps == (if step_of(button) is some(side) { steps + [side] } else { steps })
+      and after.has_stuttered() == before.has_stuttered()
       and after.approach.fake == before.approach.fake
       and (after.jump is not none) == (button is :action and steps.size > 0)
       and (if after.jump is some(jump) { jump.is_fair_from(now) } else { true })

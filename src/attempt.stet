@@ -29,6 +29,9 @@ pub type Attempt {
   claim @steps_taken() <= 3
   claim @timings.size == if @jump is none { max(@steps_taken() - 1, 0) } else { @steps_taken() }
 
+  // A stutter always has its price, which is a third of the lift.
+  claim if @has_stuttered() and @jump is some(jump) { jump.lands <= jump.takes_off + 1800ms }
+
 pub fn Attempt.new() -> Attempt {
   claim result.approach.steps.is_empty() and result.approach.fake is none and result.jump is none
 
@@ -43,6 +46,8 @@ pub fn Attempt.play(edit self, move: Move, now: Duration) -> End? {
   claim (result == :thrown) == (move is :shoot and (old self).is_in_air(now))
 
   // Every step on the ground is counted, so the fourth can't be missed.
+  spec is_counted = (old self).is_step(move) and result is none
+  claim @steps_taken() == (old self).steps_taken() + if is_counted { 1 } else { 0 }
   claim @approach.steps == match move {
     :step(side) if old @jump is none and result is none => old @approach.steps + [side]
     else => old @approach.steps
@@ -60,6 +65,23 @@ pub fn Attempt.play(edit self, move: Move, now: Duration) -> End? {
 
   // Aiming and spinning change nothing that the keeper can see, and nor does the throw.
   claim if move is :adjust(_) | :shoot { @approach == old @approach }
+
+  // A stutter adds its mark and restarts the beat. One that isn't allowed changes nothing.
+  claim if move is :stutter {
+    if (old self).can_stutter() and result is none {
+      @follows_stutter(old self, now)
+    } else {
+      self == old self
+    }
+  }
+
+  // No mark is ever changed or taken back.
+  claim @timings.first_items((old @timings).size) == old @timings
+
+  // Only a step or a jump that's marked good or perfect adds time in the air.
+  claim if old @jump is none and @jump is some(jump) {
+    jump.lands == now + 900ms + rhythm.earned_lift(@timings)
+  }
 
   match @jump {
     none => @play_on_ground(move, now)
@@ -119,6 +141,9 @@ pub fn Attempt.steps_taken(self) -> Size {
 pub fn Attempt.is_ragged(self) -> Bool {
   claim result == (@jump is not none and not @is_clean_run())
 
+  // Nothing makes up for a step off the beat.
+  claim if @jump is not none and (@timings.has(:early) or @timings.has(:late)) { result }
+
   @jump is not none
     and (@steps_taken() < max_steps or @timings.any(timing => timing is :early | :late))
 }
@@ -129,12 +154,25 @@ pub spec fn Attempt.is_clean_run(self) -> Bool {
 }
 
 pub spec fn Attempt.is_fourth_step(self, move: Move) -> Bool {
-  is_step = (move is :step(_) and @jump is none) or (move is :stutter and @can_stutter())
-  is_step and @steps_taken() == 3
+  @is_step(move) and @steps_taken() == 3
+}
+
+pub spec fn Attempt.is_step(self, move: Move) -> Bool {
+  (move is :step(_) and @jump is none) or (move is :stutter and @can_stutter())
 }
 
 pub spec fn Attempt.can_stutter(self) -> Bool {
   @jump is none and @approach.steps.size > 0 and not @timings.has(:stutter)
+}
+
+// Only the marks and the beat have changed, and not the approach, the aim or the jump.
+pub spec fn Attempt.follows_stutter(self, was: Attempt, now: Duration) -> Bool {
+  @timings == was.timings + [:stutter]
+    and @last_step_at == now
+    and @last_stride_at == was.last_stride_at
+    and @approach == was.approach
+    and @aim == was.aim
+    and @jump == was.jump
 }
 
 pub spec fn Attempt.is_in_air(self, now: Duration) -> Bool {

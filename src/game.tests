@@ -1,4 +1,5 @@
 import ./aim { Adjustment }
+import ./goal { Direction, Side }
 import ./players { Plan, game_after }
 
 const fake_left_shoot_right = Plan { fake: :left, adjustments: [:shift(:right)] }
@@ -100,4 +101,37 @@ test "the Professor plays on from a notebook as if its game had gone on" (
 
 test "the Rookie and the Cat start empty" (last_notebook: Notebook) {
   expect Game.new(each(Rival.rookie, :cat), last_notebook).keeper.memory.is_empty()
+}
+
+test "a stutter changes neither where he dives, nor his read, nor what he remembers" (
+  steps: [Side; 2],
+  fake: Direction,
+  adjustment: Adjustment,
+  rival: Rival,
+  scouted: Notebook,
+) {
+  plain: List<Move> = [
+    :step(steps[0]),
+    :step(steps[1]),
+    :jump,
+    :fake(fake),
+    :adjust(adjustment),
+    :shoot,
+  ]
+  without = after_moves(Game.new(rival, scouted), plain)
+  expect last_dive(without) is not none
+  for at in [1, 2] {
+    var moves = copy plain
+    moves.insert(at, :stutter)
+    stuttered = after_moves(Game.new(rival, scouted), moves)
+    expect last_dive(stuttered)?.zone == last_dive(without)?.zone
+    expect last_dive(stuttered)?.evidence == last_dive(without)?.evidence
+    expect stuttered.keeper == without.keeper
+  }
+}
+
+// Makes each move on the beat.
+fn after_moves(take played: Game, moves: [Move]) -> Game {
+  for at, move in moves { _ = played.play(move, 500ms * at) }
+  played
 }

@@ -101,6 +101,14 @@ pub fn Keeper.choose_dive(self, approach: Approach, is_ragged: Bool) -> Dive {
   Dive { zone, evidence, saw_fake: approach.fake is not none, flaws: @flaws(approach, is_ragged) }
 }
 
+// All that a stutter can change of what he's given is whether the run is ragged, and that changes
+// neither where he dives nor his read.
+pub proof fn timing_never_moves_the_dive(opponent: Keeper, approach: Approach) {
+  claim opponent.choose_dive(approach, true).zone == opponent.choose_dive(approach, false).zone
+  claim opponent.choose_dive(approach, true).evidence
+    == opponent.choose_dive(approach, false).evidence
+}
+
 fn Keeper.deciding_evidence(self, situation: Situation) -> Evidence? {
   strongest = try @strongest_evidence(situation)
   sure = @best_sure_evidence(situation) else return strongest

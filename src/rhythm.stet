@@ -25,10 +25,18 @@ pub fn judge(since_last_step: Duration) -> Timing {
 
 pub fn hang_time(timings: [Timing]) -> Duration {
   claim if timings.size <= 3 { 900ms <= result <= 2250ms }
+  claim if timings.size <= 3 { result == 900ms + earned_lift(timings) }
+  claim if timings.size <= 3 and timings.has(:stutter) { result <= 1800ms }
 
   var total = shortest_hang
   for timing in timings { total += timing.lift }
   total
+}
+
+// Only a mark of good or perfect earns anything. This judges the table, so keep the two apart.
+pub spec fn earned_lift(timings: [Timing]) -> Duration {
+  250ms * timings.count(timing => timing is :good)
+    + 450ms * timings.count(timing => timing is :perfect)
 }
 
 test "the margins are the same on both sides of the beat" {
