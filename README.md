@@ -19,6 +19,7 @@ It needs a window of at least 80 by 24, and looks best with 256 colors. On a ver
 | On the ladder | ↑ ↓ | Choose among the open keepers. |
 | | Space | Play. |
 | On the ground | ← ↑ → | Take a step. The first sets off a beat. |
+| | ↓ | Stutter, to start the beat again. |
 | | Space | Jump. Steps and a jump on the beat keep you up longer. |
 | In the air | D, F | Fake left or right, so that he can't stretch sideways. |
 | | Arrows | Aim left, middle or right, and high or with a bounce. |
@@ -28,17 +29,21 @@ It needs a window of at least 80 by 24, and looks best with 256 colors. On a ver
 | At full time | Enter | Go back to the ladder. |
 | Any time | Q | Quit. |
 
+If you've lost the beat, a *stutter* step on the spot starts it again. It's never early or late, and it's one of your three steps, so it can save a run from being ragged, though it doesn't mend an early or late step. Its price is that it earns no time in the air. You have one in each attempt, between your first step and your jump. The keeper doesn't notice it, so to him ← ↓ → is the run ← →.
+
 You can keep Shift held through an attempt, since the arrows and the letters work the same with it. An arrow with Ctrl or Alt does nothing.
 
-A fourth step, or landing with the ball, cancels the shot and costs an attempt. He sees your steps and your fake, but never your aim or your spin.
+A fourth step, or landing with the ball, cancels the shot and costs an attempt. A stutter counts toward the four, so ↑ ↑ ↑ ↓ and ↑ ↓ ↑ ↑ are fouls. He sees your steps and your fake, but never your aim or your spin.
 
 ## What's proved
 These hold for any keys at any times.
-- **He never peeks.** Each keeper's dive is worked out from only his memory, your steps and your fake, and his reach also from whether the run was ragged. Only a step or a fake key adds to what he sees of an attempt, so aiming, spinning and the passing of time don't. Two attackers who differ only in their aim and spin meet the same dive.
+- **He never peeks.** Each keeper's dive is worked out from only his memory, your steps and your fake, and his reach also from whether the run was ragged. Only a step or a fake key adds to what he sees of an attempt, so stuttering, aiming, spinning and the passing of time don't. Two attackers who differ only in their aim and spin meet the same dive.
 - **His memory is true.** It's exactly the last eight shots on target, each with its approach and where the one before it went. For the Professor those run on from the notebook in your record, and the other two start empty. A foul or a wide ball leaves it alone.
 - **He learns.** Once he remembers a shot on target, he weighs every cue that you're showing, and dives for the ending with the highest hits / (times seen + 2), unless a telltale overrules it. Ties go to the plainer cue, and then to the latest ending. The counts that come with the dive are true. Until then he goes high, toward your fake or else your last step.
 - **He notices a telltale.** A cue that you're showing is *sure* if he remembers it at least twice, always with the same ending. He follows the sure cue that he has seen most often, or the plainer in a tie, exactly when it points to another ending than the one above. So if all the sure cues agree on an ending, he dives for it.
-- **The two fouls.** On the ground ←, ↑ and → each take a step, and the fourth cancels the shot. A jump lasts from 900 to 2,250 ms by the game's clock, and the first frame or game key from the moment of landing cancels the shot. Each counts as exactly one attempt. Nothing else cancels one, and Space in the air always shoots.
+- **The two fouls.** On the ground ←, ↑ and → each take a step, a stutter counts as one, and the fourth cancels the shot. A jump lasts from 900 to 2,250 ms by the game's clock, and the first frame or game key from the moment of landing cancels the shot. Each counts as exactly one attempt. Nothing else cancels one, and Space in the air always shoots.
+- **The stutter.** Your first ↓ after one or two steps adds the mark "stutter" and restarts the beat, and leaves the run that he sees and your aim alone. A second ↓ on the ground, or one before any step, does nothing. Where he dives, his read and what he remembers don't depend on a run's timing, so a stutter changes none of them. No mark is ever changed, and a run with one that's early or late is ragged, stutter or not.
+- **Time in the air** is 900 ms, plus 250 for each mark of good and 450 for each of perfect. A stutter earns nothing, so a jump after one lasts at most 1,800 ms.
 - **Shift.** During an attempt, an arrow with Shift does just what the plain arrow does, and an arrow with Ctrl or Alt does nothing.
 - **Goals.** A ball on target scores unless it's in the zone that he dives for, above or below it without spin, or beside it without a fake. Against the Cat and the Professor, neither fake nor spin counts after a ragged run. Against the Professor, nor does a fake that he remembers three times to that side. Which steps are marked early or late is only tested.
 - **The ladder.** The Rookie is always open, and the others exactly when your best against the one before is 14 or more. The choice starts on the hardest who's open, and one who's locked can't be chosen or played.
@@ -53,7 +58,7 @@ They begin where one key reaches `take_key` in src/view.stet, or one frame reach
 What counts as the same cue is defined by `Situation.shows`. The keeper's list of cues is proved to agree with it, but that these are the cues in NOTES.md is only tested.
 
 ## What's only tested
-- That every key and frame is delivered with the right time, that a key whose bytes arrive apart is put back together, that a window that's too small takes no moves while a jump still comes down, how the keys move the aim, and how much lift the beat earns. The whole view is compared with a plain referee (src/referee.tests), on generated input and over whole games.
+- That every key and frame is delivered with the right time, that a key whose bytes arrive apart is put back together, that a window that's too small takes no moves while a jump still comes down, how the keys move the aim, and which mark a step or a jump earns. The whole view is compared with a plain referee (src/referee.tests), on generated input and over whole games.
 - The meaning of each cue, by examples and against a plain model of his whole read.
 - That a save that's due is made before the next key, and that the record survives a restart, two windows, a full disk, a crash and a power cut. These run on a simulated disk (src/windows.tests, src/progress_file.tests).
 - How ↑ and ↓ move on the ladder, and when the report says that a keeper is now open.
