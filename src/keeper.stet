@@ -191,6 +191,7 @@ fn Keeper.strongest_evidence(self, situation: Situation) -> Evidence? {
     if best is some(leader) {
       // A cue that beats the leader also beats all that the leader did.
       prove every earlier in cues[..at] { evidence.outweighs(earlier, @memory) } by {
+        // The leader outweighs the earlier cue, and this one is stronger still.
         habit.stronger_outweighs_too(evidence, leader, earlier, @memory)
       }
     }
