@@ -34,6 +34,7 @@ pub type Attempt {
 
 pub fn Attempt.new() -> Attempt {
   claim result.approach.steps.is_empty() and result.approach.fake is none and result.jump is none
+  claim result.steps_taken() == 0 and result.timings.is_empty()
 
   Attempt {}
 }
