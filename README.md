@@ -36,19 +36,19 @@ You can keep Shift held through an attempt, since the arrows and the letters wor
 A fourth step, or landing with the ball, cancels the shot and costs an attempt. A stutter counts toward the four, so ↑ ↑ ↑ ↓ and ↑ ↓ ↑ ↑ are fouls. He sees your steps and your fake, but never your aim or your spin.
 
 ## What's proved
-These hold for any keys at any times.
+These hold for any keys at any times. Several depend on your *marks*: early, good, perfect or late. Which mark a step or a jump earns is only tested, and so is that a stutter restarts the beat.
 - **He never peeks.** Each keeper's dive is worked out from only his memory, your steps and your fake, and his reach also from whether the run was ragged. Only a step or a fake key adds to what he sees of an attempt, so stuttering, aiming, spinning and the passing of time don't. Two attackers who differ only in their aim and spin meet the same dive.
 - **His memory is true.** It's exactly the last eight shots on target, each with its approach and where the one before it went. For the Professor those run on from the notebook in your record, and the other two start empty. A foul or a wide ball leaves it alone.
 - **He learns.** Once he remembers a shot on target, he weighs every cue that you're showing, and dives for the ending with the highest hits / (times seen + 2), unless a telltale overrules it. Ties go to the plainer cue, and then to the latest ending. The counts that come with the dive are true. Until then he goes high, toward your fake or else your last step.
 - **He notices a telltale.** A cue that you're showing is *sure* if he remembers it at least twice, always with the same ending. He follows the sure cue that he has seen most often, or the plainer in a tie, exactly when it points to another ending than the one above. So if all the sure cues agree on an ending, he dives for it.
 - **The two fouls.** On the ground ←, ↑ and → each take a step, a stutter counts as one, and the fourth cancels the shot. A jump lasts from 900 to 2,250 ms by the game's clock, and the first frame or game key from the moment of landing cancels the shot. Each counts as exactly one attempt. Nothing else cancels one, and Space in the air always shoots.
-- **The stutter.** Your first ↓ after one or two steps adds the mark "stutter" and restarts the beat, and leaves the run that he sees and your aim alone. A second ↓ on the ground, or one before any step, does nothing. Where he dives, his read and what he remembers don't depend on a run's timing, so a stutter changes none of them. No mark is ever changed, and a run with one that's early or late is ragged, stutter or not.
+- **The stutter.** Your first ↓ after one or two steps adds the mark "stutter", and changes neither your aim nor the run that he sees. A second ↓ on the ground, or one before any step, does nothing. If you get the shot away, he dives for the same zone, for the same reason, and remembers the same as without the stutter. No mark is ever changed, so an early or late one makes the run ragged, stutter or not.
 - **Time in the air** is 900 ms, plus 250 for each mark of good and 450 for each of perfect. A stutter earns nothing, so a jump after one lasts at most 1,800 ms.
 - **Shift.** During an attempt, an arrow with Shift does just what the plain arrow does, and an arrow with Ctrl or Alt does nothing.
-- **Goals.** A ball on target scores unless it's in the zone that he dives for, above or below it without spin, or beside it without a fake. Against the Cat and the Professor, neither fake nor spin counts after a ragged run. Against the Professor, nor does a fake that he remembers three times to that side. Which steps are marked early or late is only tested.
+- **Goals.** He saves a ball in the zone that he dives for, one above or below it without spin, and one beside it without a fake. Any other ball on target scores. The Cat and the Professor ignore both fake and spin after a ragged run. The Professor also ignores a fake to a side that's in his notebook three times or more.
 - **The ladder.** The Rookie is always open, and the others exactly when your best against the one before is 14 or more. The choice starts on the hardest who's open, and one who's locked can't be chosen or played.
-- **Your record.** As the twentieth attempt ends, the score becomes your best against that keeper unless you had a better one, the notebook becomes that game's, and a save falls due. Nothing else changes the record, apart from taking in what's in its file, which lowers no best.
-- **A save,** given what the file holds, writes the better of each best and the latest notebook. It refuses if that's neither empty nor a record. Reading and writing the file are only tested.
+- **Your record.** As the twentieth attempt ends, the score becomes your best against that keeper unless you had a better one, the notebook becomes that game's, and the record is due to be saved. Nothing else changes it, except picking up what other windows have saved, which lowers no best.
+- **Saving** keeps this window's latest notebook and, for each keeper, the higher of this window's best and the one read from the file. It never replaces a file that the game has found not to be a record. Telling a record from any other file, reading its bests, and that a save goes through at all are only tested.
 - **Twenty attempts.** Full time comes after exactly twenty, and an attempt that's over never changes. No key moves on within 900 ms of the throw or the foul, and after that Space does.
 - **The report** has each attempt once: as a goal, or under what lost it. It blames a habit exactly when he saved a ball on the side that the habit sent him to. A shot earns a star exactly when it's blamed on a habit and didn't end where that habit says. A sideways stretch is put down to the lack of a fake, or else to a ragged run, or else to a stale fake.
 
@@ -58,7 +58,7 @@ They begin where one key reaches `take_key` in src/view.stet, or one frame reach
 What counts as the same cue is defined by `Situation.shows`. The keeper's list of cues is proved to agree with it, but that these are the cues in NOTES.md is only tested.
 
 ## What's only tested
-- That every key and frame is delivered with the right time, that a key whose bytes arrive apart is put back together, that a window that's too small takes no moves while a jump still comes down, how the keys move the aim, and which mark a step or a jump earns. The whole view is compared with a plain referee (src/referee.tests), on generated input and over whole games.
+- That every key and frame is delivered with the right time, that a key whose bytes arrive apart is put back together, that a window that's too small takes no moves while a jump still comes down, how the keys move the aim, and how a run is timed. The whole view is compared with a plain referee (src/referee.tests), on generated input and over whole games.
 - The meaning of each cue, by examples and against a plain model of his whole read.
 - That a save that's due is made before the next key, and that the record survives a restart, two windows, a full disk, a crash and a power cut. These run on a simulated disk (src/windows.tests, src/progress_file.tests).
 - How ↑ and ↓ move on the ladder, and when the report says that a keeper is now open.
