@@ -60,6 +60,12 @@ fn Window.quit(self) {
   expect @process.wait_for_exit(10s) == 0
 }
 
+// Waits for the program to end. Returns its exit code, and the words that it left on the terminal.
+fn Window.ending(edit self) -> (Int?, Text) {
+  code = @process.wait_for_exit(1m)
+  (code, @press(""))
+}
+
 fn ladder_at_next_start(arguments: Str = "") -> Text {
   var window = Window.new(arguments)
   ladder = window.press("")
@@ -211,5 +217,65 @@ test "the Professor scouts a game that couldn't be saved, and not the file's old
     expect window.press(" ").count("↑ ← low left") == 4
     window.quit()
     expect read_file(home_record) == all_open
+  })
+}
+
+const unsaved_line = "keeper: your record couldn't be saved"
+
+// A window in which W has been played up to its last shot.
+fn Window.before_last_shot(arguments: Str = "") -> Window {
+  var window = Window.new(arguments)
+  _ = window.press(" ")
+  expect window.play(winning_game[..19]).contains("1 to go")
+  window
+}
+
+test "quitting on the last result says that the game couldn't be saved" with scenarios {
+  set_time_limit(120s)
+  (shot, key, code) = each((true, "q", 1), (true, "\x03", 130), (false, "q", 0))
+  at_home(() => {
+    var window = Window.before_last_shot("--record nowhere/record")
+    if shot { expect window.press(winning_game[19], 1s).contains("GOAL!") }
+    window.process.type_text(key)
+    line = if shot { "{unsaved_line} to nowhere/record: no such file or folder" } else { "" }
+    expect window.ending() == (code, line)
+  })
+}
+
+test "quitting saves a game that couldn't be saved, and not the one after it" with scenarios {
+  at_home(() => {
+    var window = Window.before_last_shot("--record later/record")
+    expect window.play([winning_game[19]]).contains("Your record couldn't be saved.")
+    write_file("later/other", "")
+    _ = window.press("\r ")
+    screen = window.play([winning_game[0]])
+    expect screen.contains("The Cat") and screen.contains("19 to go")
+    window.process.type_text("q")
+    expect window.ending() == (0, "")
+
+    ladder = ladder_at_next_start("--record later/record")
+    expect ladder.contains("The Rookie Best 16") and ladder.contains("The Cat Not played")
+    expect ladder.contains("The Professor Locked")
+  })
+}
+
+test "the last try leaves another file alone, and keeps a higher best" with scenarios {
+  is_replaced = each(false, true)
+  at_home(() => {
+    var window = Window.before_last_shot()
+    write_file(home_record, "hello\n")
+    expect window.play([winning_game[19]]).contains("Your record couldn't be saved.")
+    if is_replaced {
+      write_file(home_record, `{"bests":{"rookie":18},"notebook":[]}`)
+    }
+
+    window.process.type_text("q")
+    (code, said) = window.ending()
+    if is_replaced {
+      expect (code, said) == (0, "") and ladder_at_next_start().contains("The Rookie Best 18")
+    } else {
+      expect code == 1 and said.starts_with("{unsaved_line} to {home_record}: ")
+      expect read_file(home_record) == "hello\n"
+    }
   })
 }
