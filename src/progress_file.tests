@@ -43,6 +43,21 @@ test "a file that isn't a record can't be loaded, and is never overwritten" {
   expect io.read_text("record") == contents
 }
 
+test "whatever else a file holds, a save leaves it alone" (
+  raw: List<u8>,
+  other: json.Sample,
+  latest: Progress,
+) {
+  alone = each(raw, json.encode(other.tree()).into_bytes())
+
+  // What's drawn can be empty, or a real record, so then it's added to the end of one.
+  may_be_record = alone.is_empty() or (alone.contains("bests") and alone.contains("notebook"))
+  contents = if may_be_record { concat([sample, "x", alone]) } else { alone }
+  Fs.files["record"] = copy contents
+  expect save("record", latest) fails _
+  expect io.read("record") == contents
+}
+
 test "a notebook of eight shots is a record, and one of nine isn't" {
   shot = json.encode(Progress { bests: Bests {}, notebook: game_after([Plan {}]).keeper.memory })
       .cut('[').1

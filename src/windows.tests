@@ -1,7 +1,10 @@
 // These tests run the real main in windows on a simulated machine, to see what the record keeps.
+import json
+import unix
 import extra/tui
-import server/scenarios { HostProcess, read_file, start_command, wait, write_file }
+import server/scenarios { HostProcess, read_file, set_disk_fault, start_command, wait, write_file }
 import ./main
+import ./progress { Bests, Progress }
 
 const up = "\x1b[A"
 const right = "\x1b[C"
@@ -222,11 +225,20 @@ test "the Professor scouts a game that couldn't be saved, and not the file's old
 
 const unsaved_line = "keeper: your record couldn't be saved"
 
-// A window in which W has been played up to its last shot.
+// A window in which W has been played up to its last shot. It's shrunk while each result stays,
+// since drawing those frames is most of what a game costs a test.
 fn Window.before_last_shot(arguments: Str = "") -> Window {
   var window = Window.new(arguments)
-  _ = window.press(" ")
-  expect window.play(winning_game[..19]).contains("1 to go")
+  for keys in winning_game[..19] {
+    window.process.type_text(" {keys}")
+    wait(50ms)
+    window.process.resize(1, 1)
+    wait(950ms)
+    window.process.resize(80, 24)
+    wait(50ms)
+  }
+
+  expect window.press(" ").contains("1 to go")
   window
 }
 
@@ -278,4 +290,88 @@ test "the last try leaves another file alone, and keeps a higher best" with scen
       expect read_file(home_record) == "hello\n"
     }
   })
+}
+
+table WayOut | key: Str | signal: unix.SignalKind? | exit_code: Int {
+  q          | "q"      | none                     | 0
+  ctrl_c     | "\x03"   | none                     | 130
+  hangup     | ""       | :hup                     | 129
+  sigterm    | ""       | :term                    | 143
+}
+
+type Trouble = no_folder | other_file | full_disk | failing_disk
+type Stage = in_flight | result | report | ladder | next_game
+
+// Where the program is left changes from one trouble and way out to the next, to keep this short.
+test "however I leave, a game that I finished is in my record, or I'm told that it isn't"
+    with scenarios {
+  set_time_limit(120s)
+  (way, trouble, is_mended) = (each(WayOut.all), each(Trouble.all), each(false, true))
+  stage = Stage.all[(Int(way) + Int(trouble)) % Stage.all.size]
+  at_home(() => {
+    if trouble is not :no_folder { write_file("kept/record", "") }
+    var window = Window.before_last_shot("--record kept/record")
+    match trouble {
+      :no_folder => {}
+      :other_file => write_file("kept/record", "hello")
+      :full_disk => set_disk_fault(:full)
+      :failing_disk => set_disk_fault(:error)
+    }
+
+    _ = window.press(winning_game[19], if stage is :in_flight { 100ms } else { 1s })
+    for keys in [" ", "\r", " {up}"].first_items(max(Int(stage) - 1, 0)) { _ = window.press(keys) }
+    if is_mended {
+      set_disk_fault(:ok)
+      write_file("kept/record", "")
+    }
+
+    before = read_file("kept/record")
+    window.leave(way)
+    (code, said) = window.ending()
+    if is_mended {
+      expect (code, said) == (way.exit_code, "")
+      expect holds_winning_game("kept/record")
+    } else {
+      expect code == if way is :q { 1 } else { way.exit_code }
+      expect said.starts_with("{unsaved_line} to kept/record: ") and said.count("keeper:") == 1
+      expect read_file("kept/record") == before
+    }
+  })
+}
+
+test "no signal cuts a slow save short, be it the game's own or the last try" with scenarios {
+  set_time_limit(120s)
+  (way, is_last_try) = (each(WayOut.hangup, WayOut.sigterm), each(false, true))
+  at_home(() => {
+    var window = Window.before_last_shot("--record kept/record")
+    if is_last_try { _ = window.press(winning_game[19]) }
+    write_file("kept/other", "")
+    set_disk_fault(:slow(8s))
+    _ = window.press(if is_last_try { "q" } else { winning_game[19] })
+    window.leave(way)
+    expect window.ending().1 == "" and holds_winning_game("kept/record")
+  })
+}
+
+test "with nothing unsaved, leaving writes nothing" with scenarios {
+  way = each(WayOut.all)
+  at_home(() => {
+    var window = Window.before_last_shot()
+    _ = window.press(winning_game[19])
+    scenarios.remove_file(home_record)
+    window.leave(way)
+    expect window.ending() == (way.exit_code, "") and read_file(home_record) is none
+  })
+}
+
+fn Window.leave(self, way: WayOut) {
+  if way.signal is some(signal) { @process.signal(signal) } else { @process.type_text(way.key) }
+}
+
+// The file has W's score and its notebook, which ends high right, and no other game.
+fn holds_winning_game(path: Str) -> Bool {
+  saved = json.decode_saved<Progress>(read_file(path) else "") catch _ { return false }
+  saved.bests == Bests { rookie: 16 }
+    and saved.notebook.size == 8
+    and saved.notebook[7].ending.height is :high
 }
