@@ -15,6 +15,7 @@
 9. A file that can't be read as a record is never overwritten.
 10. The zone that the keeper dives for, and what he remembers of a shot, are the same with a stutter as without it.
 11. A stutter never adds time in the air, and never mends a step that was marked early or late.
+12. When I quit, each game that I finished is in my record, or I'm told that it couldn't be saved. The last try is a save like any other, so rules 7 and 9 hold for it.
 
 ## Other rules
 - The beat is 500 ms after the previous step or stutter. A step or jump within 70 ms of it adds 450 ms in the air, and one within 160 ms adds 250 ms. A jump lasts 900 ms with none of those, and 2,250 ms at best.
@@ -50,5 +51,7 @@
 - A game is finished, and saved, as its twentieth attempt ends, even if I quit before the report. A game with no goals is "Best 0".
 - The report says that a keeper is now open if this game scored 14 or more against the one before, and he was locked when it began.
 - A missing or empty record file is a fresh start. Any other file that can't be read as a record stops the program at the start, with its name on standard error and exit code 1.
-- If saving fails, the report says "Your record couldn't be saved.", and my progress lasts until I quit. The next finished game tries again, with all of it. Saving fails if the file's folder is missing, if the file is no longer a record, if there's neither a home folder nor `--record`, or if another window holds the file for 3 seconds.
+- If saving fails, the report says "Your record couldn't be saved.", and my progress lasts until I quit. The next finished game tries again, with all of it, and so does leaving the program. Saving fails if the file's folder is missing, if the file is no longer a record, if there's neither a home folder nor `--record`, or if another window holds the file for 3 seconds.
+- The last try comes after the terminal is put back, and no signal but SIGKILL cuts it short. If it fails, the line is "keeper: your record couldn't be saved to FILE: REASON", or has no " to FILE" if there's no file to name.
+- A signal ends the program outright, with no last try, if the screen hasn't been left 10 seconds later. That takes a terminal that has stopped taking output, or a disk that takes over 5 seconds to sync.
 - Between games, a window picks up what other windows have saved, at each key. While its own last game is unsaved, it keeps that game's notebook.

@@ -12,6 +12,8 @@ There's a ladder of three keepers, and 14 goals against one open the next.
 
 Your best against each, and that notebook, are saved as a game's twentieth attempt ends. They're in .keeper-remembers in your home folder, or in the file that `--record` names. If that holds something else, the game says so and doesn't start. Delete the file to start afresh.
 
+If a finished game couldn't be saved, there's one more try when the program ends, by Q, Ctrl-C, a hangup or SIGTERM. If that fails too, a line on standard error says why, and Q exits with 1. There's no last try if the terminal or the disk is stuck for 10 seconds after a signal, which then ends the program outright.
+
 It needs a window of at least 80 by 24, and looks best with 256 colors. On a very slow link, keys are read late, and a shot can be called a landing. If the link stalls for over a second in the middle of an arrow with Shift, Ctrl or Alt, its last letter can be read as a key of its own, such as a fake.
 
 | When | Keys | What they do |
@@ -49,11 +51,12 @@ These hold for any keys at any times. Several depend on your *marks*: early, goo
 - **The ladder.** The Rookie is always open, and the others exactly when your best against the one before is 14 or more. The choice starts on the hardest who's open, and one who's locked can't be chosen or played.
 - **Your record.** As the twentieth attempt ends, the score becomes your best against that keeper unless you had a better one, the notebook becomes that game's, and the record is due to be saved. Nothing else changes it, except picking up what other windows have saved, which lowers no best.
 - **Saving** keeps this window's latest notebook and, for each keeper, the higher of this window's best and the one read from the file. It never replaces a file that the game has found not to be a record. Telling a record from any other file, reading its bests, and that a save goes through at all are only tested.
+- **The last try.** A game counts as saved only once a save of your record has worked. If one is unsaved when the game's screen closes, your record is saved again, and a message is printed exactly when that doesn't work. With nothing unsaved, there's no last try. That each way out gets that far, the message's words and the exit code are only tested.
 - **Twenty attempts.** Full time comes after exactly twenty, and an attempt that's over never changes. No key moves on within 900 ms of the throw or the foul, and after that Space does.
 - **The report** has each attempt once: as a goal, or under what lost it. It blames a habit exactly when he saved a ball on the side that the habit sent him to. A shot earns a star exactly when it's blamed on a habit and didn't end where that habit says. A sideways stretch is put down to the lack of a fake, or else to a ragged run, or else to a stale fake.
 
 ## Where the proofs stop
-They begin where one key reaches `take_key` in src/view.stet, or one frame reaches `App.tick`, and they end at the game's state, the report's list and the bytes to be saved. They're about calls that return, so they don't rule out a panic. Bounds and overflow are checked at run time wherever the compiler can't rule them out. A panic, even in the drawing, would undo the key that led to it.
+They begin where one key reaches `take_key` in src/view.stet, or one frame reaches `App.tick`, and they end at the game's state, the report's list, the bytes to be saved and the calls in src/main.stet that save them. They're about calls that return, so they don't rule out a panic. Bounds and overflow are checked at run time wherever the compiler can't rule them out. A panic, even in the drawing, would undo the key that led to it.
 
 What counts as the same cue is defined by `Situation.shows`. The keeper's list of cues is proved to agree with it, but that these are the cues in NOTES.md is only tested.
 
@@ -63,7 +66,7 @@ What counts as the same cue is defined by `Situation.shows`. The keeper's list o
 - That a save that's due is made before the next key, and that the record survives a restart, two windows, a full disk, a crash and a power cut. These run on a simulated disk (src/windows.tests, src/progress_file.tests).
 - How ↑ and ↓ move on the ladder, and when the report says that a keeper is now open.
 - All that's drawn or put into words, including the ladder, the warnings, the shirts, that the attacker stays out of the goal mouth, the counts that he quotes, his notebook, the score, and the report's rows, their order, the stars on them and the line that explains a star. These have examples and generated input.
-- Starting, quitting and putting the terminal back. One script plays a whole game of the built program on a terminal, and checks that it was saved.
+- Starting, quitting and putting the terminal back. Each way out is tried with each of four reasons for a failed save, and signals also during a slow one. One script plays a whole game of the built program on a terminal, and checks that it was saved.
 
 ## The code
 | In src/ | What it has |

@@ -3,9 +3,12 @@
 // The Keeper Remembers, a handball game for the terminal.
 import cli
 import io
+import json
 import screen_io { ScreenIo }
 import settings
+import sockets
 import terminal
+import unix
 import extra/term_ui as ui
 import ./app { App }
 import ./progress { Progress }
@@ -19,8 +22,12 @@ data Options {
 
 Options is cli.Cli { record as "--record FILE" }
 
-// How long the program has to finish after a signal such as SIGTERM.
-const time_to_stop = 5s
+// How long the program has to leave its screen after a signal such as SIGTERM. A save that's under
+// way goes on for up to 5 s, and may then be in the middle of a slow sync. There has to be a limit,
+// or a terminal that takes no output would keep the program alive.
+const time_to_stop = 10s
+
+const stop_signals: List<unix.SignalKind> = [:term, :int, :hup, :quit]
 
 // Returns none if no file was named and there's no home folder.
 fn record_path(options: Options) -> Path? {
@@ -37,25 +44,73 @@ fn catch_up_between_games(edit app: App, record: Path?) {
 
 // This follows every pass of the view, so a game is saved before any later key can quit.
 fn save_if_due(edit app: App, record: Path?) {
+  // A game counts as saved only once a save has worked.
+  claim (app.saving is :done)
+    == (old app.saving is :done or progress_file.save(_, old app.progress) returned _)
+
   if app.saving is not :due { return }
   path = record else return app.note_save(has_worked: false)
   progress_file.save(path, app.progress) catch _ { return app.note_save(has_worked: false) }
   app.note_save(has_worked: true)
 }
 
+// Tries again to save a finished game that's unsaved. Returns false, and says why, if that fails.
+fn save_at_exit(app: App, record: Path?) -> Bool {
+  claim result == (app.saving is :done or progress_file.save returned _)
+  claim result == not io.report called
+
+  // It saves nothing but the record, which only a finished game changes.
+  claim before progress_file.save(_, latest) { app.saving is not :done and latest == app.progress }
+
+  if app.saving is :done { return true }
+  path = record else {
+    _ = io.report(1, "keeper: your record couldn't be saved: there's no home folder or --record")
+    return false
+  }
+
+  sockets.ignore_signals(stop_signals, () => progress_file.save(path, app.progress)) catch e {
+    reason: LogLine = match e {
+      io.Error(problem) => "{problem.reason}"
+      json.Error(problem) => "it holds something else: {problem}"
+    }
+
+    _ = io.report(1, "keeper: your record couldn't be saved to {path.display()}: {reason}")
+    return false
+  }
+
+  true
+}
+
 // Takes over the terminal, runs the view until it ends, and then puts the terminal back.
-fn run_on_screen(edit app: App, record: Path?) -> ui.Ending {
-  (ending, received) = terminal.full_screen(time_to_stop, screen => with ScreenIo = screen.io() {
+fn run_on_screen(edit app: App, record: Path?) -> (ui.Ending, unix.SignalKind?) {
+  terminal.full_screen(time_to_stop, screen => with ScreenIo = screen.io() {
     ui.run(edit app, ui.Options { uses_mouse: false }, (edit draft, edit provider) => {
       catch_up_between_games(edit draft, record)
       with ui.View = edit provider { view.show(edit draft) }
       save_if_due(edit draft, record)
     })
   })
+}
 
-  // If a signal stopped the program, it exits by that signal once main has returned.
+// Runs the game until the player leaves it, and returns the exit code.
+fn play(edit app: App, record: Path?) -> u8 {
+  // However it ends, each finished game is in the record, or the player is told that it isn't.
+  claim app.saving is :done or save_at_exit(app) called
+
+  (ending, received) = run_on_screen(edit app, record) catch e {
+    _ = save_at_exit(app, record)
+    return io.report(1, "keeper: can't use the terminal: {e}")
+  }
+
+  is_saved = save_at_exit(app, record)
+
+  // If a signal stopped the program, it exits by that signal once main has returned. This starts a
+  // time limit, so it has to follow the save.
   if received is some(signal) { Signals.exit_with_signal(signal) }
-  ending
+  match ending {
+    :quit => if is_saved { 0 } else { 1 }
+    :interrupted => 130  // as a shell reports Ctrl-C
+  }
 }
 
 pub fn main() -> u8 {
@@ -73,12 +128,5 @@ pub fn main() -> u8 {
   }
 
   var app = App.new(saved else Progress.new())
-  ending = run_on_screen(edit app, record) catch e {
-    return io.report(1, "keeper: can't use the terminal: {e}")
-  }
-
-  match ending {
-    :quit => 0
-    :interrupted => 130  // as a shell reports Ctrl-C
-  }
+  play(edit app, record)
 }

@@ -9,6 +9,7 @@ import ./progress { Bests, Progress }
 const up = "\x1b[A"
 const right = "\x1b[C"
 const home_record = "/home/ann/.keeper-remembers"
+const unsaved_line = "keeper: your record couldn't be saved"
 const twenty_fouls: List<Text> = List.filled(20, up.repeat(4))
 
 // The ticket's W, which scores 16 against the Rookie.
@@ -67,6 +68,13 @@ fn Window.quit(self) {
 fn Window.ending(edit self) -> (Int?, Text) {
   code = @process.wait_for_exit(1m)
   (code, @press(""))
+}
+
+// Quits, and expects to be told that a game is lost.
+fn Window.quit_unsaved(edit self, ending: Str) {
+  @process.type_text("q")
+  (code, said) = @ending()
+  expect code == 1 and said.starts_with("{unsaved_line}{ending}")
 }
 
 fn ladder_at_next_start(arguments: Str = "") -> Text {
@@ -150,7 +158,7 @@ test "if saving fails the report says so, and the Cat can still be played" with 
     expect window.press("\r").contains("The Rookie Best 16")
     screen = window.press(" ")
     expect screen.contains("The Cat") and screen.contains("20 to go")
-    window.quit()
+    window.quit_unsaved(" to {if is_spoiled { home_record } else { "nowhere/record" }}: ")
     expect read_file(home_record) == if is_spoiled { "hello" } else { none }
   })
 }
@@ -175,7 +183,7 @@ test "with no home folder the game can be played, but not saved" with scenarios 
     var window = Window.new()
     _ = window.press(" ")
     expect window.play(twenty_fouls).contains("Your record couldn't be saved.")
-    window.quit()
+    window.quit_unsaved(": there's no home folder")
   })
 }
 
@@ -218,12 +226,10 @@ test "the Professor scouts a game that couldn't be saved, and not the file's old
     expect window.play(winning_game).contains("couldn't be saved")
     expect window.press("\r").contains("The Rookie Best 16")
     expect window.press(" ").count("↑ ← low left") == 4
-    window.quit()
+    window.quit_unsaved(" to {home_record}: ")
     expect read_file(home_record) == all_open
   })
 }
-
-const unsaved_line = "keeper: your record couldn't be saved"
 
 // A window in which W has been played up to its last shot. It's shrunk while each result stays,
 // since drawing those frames is most of what a game costs a test.
