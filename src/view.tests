@@ -684,10 +684,26 @@ test "the first screen says what a stutter is for and what it costs, in the smal
     == ["Teach him a habit, and then break it.", "", "", "Space start   Q quit"]
 }
 
-test "the foot of the screen offers the stutter on the ground" {
+const full_foot = "← ↑ → step   ↓ stutter   Space jump   Q quit"
+
+fn Player.foot(edit self) -> Text {
+  screen = @screen()
+  screen.lines()[23].trim()
+}
+
+test "the foot of the screen offers a step and the stutter until the third step" {
   var player = Player.new()
-  screen = player.press(each("", "{up}", "{up}{down}", up.repeat(3)))
-  expect screen.lines()[23].trim() == "← ↑ → step   ↓ stutter   Space jump   Q quit"
+  _ = player.press(each("", "{up}", "{up}{up}", "{up}{down}"))
+  expect player.foot() == full_foot
+}
+
+test "after the third step the foot offers only the jump, until the next attempt" {
+  var player = Player.new()
+  _ = player.press(each(up.repeat(3), "{up}{down}{up}", "{up}{up}{down}"))
+  expect player.foot() == "Space jump   Q quit"
+  expect player.press(up, wait: 1s).contains("TOO MANY STEPS!")
+  _ = player.press(" ")
+  expect player.foot() == full_foot
 }
 
 fn key_for(press: Press) -> Str {
