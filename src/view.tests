@@ -706,6 +706,27 @@ test "after the third step the foot offers only the jump, until the next attempt
   expect player.foot() == full_foot
 }
 
+// ↓ does nothing before a step, so three arrows reach every run of up to three steps.
+test "on the ground, the foot offers each key that would step or jump, and none that's a foul" {
+  var player = Player.new()
+  for _ in 0..3 { _ = player.press(each(left, up, right, down)) }
+
+  press = each(Press.all)
+  name = match press {
+    :left => "←"
+    :up => "↑"
+    :right => "→"
+    :down => "↓"
+    :space => "Space"
+    :d | :f | :c | :v => press.name.upper_ascii()
+  }
+
+  is_offered = player.foot().words().has(name)
+  before = copy player.state
+  is_foul = player.press(key_for(press)).contains("The shot is cancelled.")
+  if player.state != before { expect is_offered == not is_foul }
+}
+
 fn key_for(press: Press) -> Str {
   match press {
     :left => left
@@ -847,7 +868,10 @@ fn Player.expect_to_agree(edit self, model: Referee) {
   expect played.current.timings.count(timing => timing is :stutter) == model.stutters
 
   match model.phase {
-    :ground(_, _) => expect screen.contains("Space jump")
+    :ground(_, _) => {
+      has_steps_left = model.current.steps.size + model.stutters < 3
+      expect @foot() == if has_steps_left { full_foot } else { "Space jump   Q quit" }
+    }
     :air(lands) =>
       expect screen.contains("In the air!") and played.current.jump?.lands.ms() == lands
     :result(since) => expect screen.contains("Space go on") == (model.now - since >= 900)
