@@ -1,8 +1,5 @@
 # Notes
 
-## Open question
-- Should a stutter count toward the fourth step? The ticket allows one "at any time between my first step and my jump", but also calls it a step and one of the three, and doesn't lift rule 3. So it counts, and ↑ ↑ ↑ ↓ and ↑ ↓ ↑ ↑ are both fouls. That leaves no way to save a hesitation after the third step. If it didn't count, a run with a stutter could still earn the longest jump, so it would have no price.
-
 ## Rules that must always hold
 1. No keeper ever peeks. His dive is the same wherever I aim and however I spin the ball.
 2. The keeper dives for the ending that has most often followed something he can see me doing now, and the counts that he quotes are true of his memory, scouted shots included. If all the sure cues agree on an ending, he dives for it.
@@ -22,6 +19,7 @@
 - A jump may follow one or two steps, as well as three.
 - A stutter earns no lift, but the step or jump after it earns its own as usual. So a jump after a stutter lasts 1,800 ms at best.
 - A second ↓ on the ground isn't a step. It neither restarts the beat nor is a foul.
+- From the third step, counting a stutter, until the jump, the foot of the screen reads "Space jump   Q quit".
 - Standing still is no foul. A late step only earns no lift.
 - A shot at the very moment of landing is too late.
 - A jump has one fake, and the first counts.

@@ -64,10 +64,15 @@ fn draw_prompt(edit frame: Frame, current: Attempt) {
     ])
   }
 
-  prompt = match current.steps_taken() {
-    0 => "Take your first step when you're ready."
-    approach.max_steps => "Now jump, on the green!"
-    else => "Step again as the marker crosses the green."
+  if current.steps_taken() == approach.max_steps {
+    frame.put(1, message_row, "Now jump, on the green!", styles.strong)
+    return draw_keys(edit frame, [("Space", "jump")])
+  }
+
+  prompt = if current.has_started() {
+    "Step again as the marker crosses the green."
+  } else {
+    "Take your first step when you're ready."
   }
 
   frame.put(1, message_row, prompt, styles.strong)
