@@ -20,11 +20,16 @@ const shift_down = "\x1b[1;2B"
 
 type Player { state: App, session: ui.Session }
 
-// A player who has left the first screen.
-fn Player.at_ladder(bests: Bests = Bests {}) -> Player {
+fn Player.at_intro(bests: Bests = Bests {}) -> Player {
   state = App.new(Progress { bests, notebook: [] })
   var player = Player { state, session: ui.Session.new((80, 24)) }
   expect player.screen().contains("Teach him a habit")
+  player
+}
+
+// A player who has left the first screen.
+fn Player.at_ladder(bests: Bests = Bests {}) -> Player {
+  var player = Player.at_intro(bests)
   expect player.press(" ").contains("14 goals open the next keeper")
   player
 }
@@ -182,6 +187,17 @@ test "a player who holds Shift can step, fake and aim, even if the keys come a b
   }
 
   expect player.press(" ", wait: 1s).contains("GOAL! You went high right. He went high left.")
+}
+
+test "Shift+Space starts, jumps, shoots and goes on, as either kind of terminal reports it" {
+  space = each("\x1b[32;2u", "\x1b[27;2;32~")
+  var player = Player.at_intro()
+  expect player.press(space).contains("Choose a keeper")
+  expect player.press(space).contains("Take your first step")
+  expect player.press("{up}{space}D{right}{space}", wait: 1s)
+    .contains("GOAL! You went high right. He went high left.")
+  expect player.press(space).contains("Take your first step")
+  expect player.press("{up}{each("\x1b[32;5u", "\x1b[32;3u")}").contains("Step again")
 }
 
 test "a fourth step with Shift is a foul" {
@@ -675,7 +691,7 @@ test "a fourth step is a foul when any of the four is a stutter, and the next at
 }
 
 test "the first screen says what a stutter is for and what it costs, in the smallest window" {
-  var player = Player { state: App.new(Progress.new()), session: ui.Session.new((80, 24)) }
+  var player = Player.at_intro()
   screen = player.screen()
   expect screen.contains("Stutter  ↓       Lost the beat? Step on the spot, once, to restart it.")
   expect screen.contains("It's one of your three steps, and earns no time in the air.")
