@@ -101,11 +101,12 @@ fn button_for(key: tui.Key, mods: tui.Mods) -> Button? {
   }
 }
 
-// The keys as README.md lists them. This judges `button_for`, so keep the two apart.
+// The keys as README.md lists them, for which Shift never matters. This judges `button_for`, so
+// keep the two apart.
 spec fn listed_button(key: tui.Key, mods: tui.Mods) -> Button? {
   if mods.has_ctrl or mods.has_alt or mods.has_super { return none }
   match key {
-    :char(letter) if not mods.has_shift => match letter.lower_ascii() {
+    :char(letter) => match letter.lower_ascii() {
       ' ' => :action
       'd' => :fake(:left)
       'f' => :fake(:right)

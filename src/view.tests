@@ -53,10 +53,10 @@ fn Player.press(edit self, keys: Str, wait: Duration = 0s) -> Text {
   @screen()
 }
 
-// Sends the key a byte at a time, 100 ms apart.
-fn Player.trickle(edit self, key: Str) {
+// Sends the key a byte at a time.
+fn Player.trickle(edit self, key: Str, gap: Duration = 100ms) {
   for at in 0..key.size {
-    _ = @press(key[at..at + 1], wait: if at + 1 < key.size { 100ms } else { 0s })
+    _ = @press(key[at..at + 1], wait: if at + 1 < key.size { gap } else { 0s })
   }
 }
 
@@ -797,6 +797,26 @@ test "an arrow with Shift is the plain arrow, and one with Ctrl or Alt does noth
   _ = whole.press(key)
   _ = lagging.press(moment)
   lagging.trickle(key)
+  expect whole.state == plain.state and lagging.state == plain.state
+}
+
+// Some terminals send a key that has a modifier by its number, in one of these two forms.
+test "Space or a letter with Shift is the plain key, and with Ctrl or Alt does nothing" {
+  key = each(" ", "d", "f", "c", "v")
+  mods = each(2, 3, 5, 6)
+  sent = each("\x1b[{key[0]};{mods}u", "\x1b[27;{mods};{key[0]}~")
+
+  // The first screen, the ladder, the ground, the air and a result.
+  moment = each("", " ", "  {up}", "  {up} ", "  {four_steps}")
+  var plain = Player.at_intro(), whole = Player.at_intro(), lagging = Player.at_intro()
+  pause = if moment.ends_with(" ") { 0s } else { 1s }
+  _ = plain.press(moment, wait: pause + 60ms * (sent.size - 1))
+  if mods == 2 { _ = plain.press(key) }
+
+  _ = whole.press(moment, wait: pause + 60ms * (sent.size - 1))
+  _ = whole.press(sent)
+  _ = lagging.press(moment, wait: pause)
+  lagging.trickle(sent, gap: 60ms)
   expect whole.state == plain.state and lagging.state == plain.state
 }
 
