@@ -33,7 +33,7 @@ It needs a window of at least 80 by 24, and looks best with 256 colors. On a ver
 
 If you've lost the beat, a *stutter* step on the spot starts it again. It's never early or late, and it's one of your three steps, so it can save a run from being ragged, though it doesn't mend an early or late step. Its price is that it earns no time in the air. You have one in each attempt, between your first step and your jump. The keeper doesn't notice it, so to him ← ↓ → is the run ← →.
 
-You can keep Shift held through an attempt, since the arrows and the letters work the same with it. An arrow with Ctrl or Alt does nothing.
+You can keep Shift held through an attempt, since the arrows, Space and the letters work the same with it. With Ctrl or Alt, an arrow or Space does nothing.
 
 A fourth step, or landing with the ball, cancels the shot and costs an attempt. A stutter counts toward the four, so ↑ ↑ ↑ ↓ and ↑ ↓ ↑ ↑ are fouls. He sees your steps and your fake, but never your aim or your spin.
 
@@ -46,7 +46,7 @@ These hold for any keys at any times. Several depend on your *marks*: early, goo
 - **The two fouls.** On the ground ←, ↑ and → each take a step, a stutter counts as one, and the fourth cancels the shot. A jump lasts from 900 to 2,250 ms by the game's clock, and the first frame or game key from the moment of landing cancels the shot. Each counts as exactly one attempt. Nothing else cancels one, and Space in the air always shoots.
 - **The stutter.** Your first ↓ after one or two steps adds the mark "stutter", and changes neither your aim nor the run that he sees. A second ↓ on the ground, or one before any step, does nothing. If you get the shot away, he dives for the same zone, for the same reason, and remembers the same as without the stutter. No mark is ever changed, so an early or late one makes the run ragged, stutter or not.
 - **Time in the air** is 900 ms, plus 250 for each mark of good and 450 for each of perfect. A stutter earns nothing, so a jump after one lasts at most 1,800 ms.
-- **Shift.** During an attempt, an arrow with Shift does just what the plain arrow does, and an arrow with Ctrl or Alt does nothing.
+- **Shift.** Until the report, an arrow, Space, D, F, C or V with Shift does just what the plain key does, and with Ctrl or Alt it makes no move.
 - **Goals.** He saves a ball in the zone that he dives for, one above or below it without spin, and one beside it without a fake. Any other ball on target scores. The Cat and the Professor ignore both fake and spin after a ragged run. The Professor also ignores a fake to a side that's in his notebook three times or more.
 - **The ladder.** The Rookie is always open, and the others exactly when your best against the one before is 14 or more. The choice starts on the hardest who's open, and one who's locked can't be chosen or played.
 - **Your record.** As the twentieth attempt ends, the score becomes your best against that keeper unless you had a better one, the notebook becomes that game's, and the record is due to be saved. Nothing else changes it, except picking up what other windows have saved, which lowers no best.

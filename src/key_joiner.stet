@@ -15,8 +15,8 @@ pub fn KeyJoiner.new() -> KeyJoiner { KeyJoiner {} }
 pub fn encode(joiner: KeyJoiner, edit out: List<u8>) { out.extend(joiner.pending) }
 pub fn decode(kept: [u8]) -> KeyJoiner? { KeyJoiner { pending: try kept.utf8() } }
 
-// Returns the event to act on, or none if this one ends a long key that isn't an arrow. The earlier
-// pieces are passed on as they are, since the game has no use for them.
+// Returns the event to act on, or none if this one ends a long key that's neither an arrow nor a
+// character. The earlier pieces are passed on as they are, since the game has no use for them.
 pub fn KeyJoiner.join(edit self, event: Event) -> Event? {
   start = replace(edit @pending, "")
   is_opened = start.size >= 2
@@ -27,9 +27,10 @@ pub fn KeyJoiner.join(edit self, event: Event) -> Event? {
     :key(:char(opener), :alt) if opener is '[' | 'O' => @pending = "\x1b{opener}"
     :key(:char(next), :plain) if is_opened and next is '0'..='9' | ';' => @pending = "{start}{next}"
 
-    // rxvt ends an arrow with a small letter if Shift or Ctrl is held.
-    :key(:char(last), :plain) if is_opened and last is 'A'..='Z' | 'a'..='d' =>
-      return arrow_sent_as("{start}{last}")
+    // rxvt ends an arrow with a small letter if Shift or Ctrl is held. A character that's sent by
+    // its number, as Shift+Space can be, ends with u or ~.
+    :key(:char(last), :plain) if is_opened and last is 'A'..='Z' | 'a'..='d' | 'u' | '~' =>
+      return key_sent_as("{start}{last}")
     else => {}
   }
 
@@ -37,9 +38,9 @@ pub fn KeyJoiner.join(edit self, event: Event) -> Event? {
 }
 
 // The library reads the bytes, so that they mean just what they would have if they'd come at once.
-fn arrow_sent_as(bytes: [u8]) -> Event? {
+fn key_sent_as(bytes: [u8]) -> Event? {
   var parser = tui.InputParser.new(bytes.size)
   parser.push(bytes)
   whole = try parser.next()
-  if whole is :key(:left | :right | :up | :down, _) { whole } else { none }
+  if whole is :key(:left | :right | :up | :down | :char(_), _) { whole } else { none }
 }

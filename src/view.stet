@@ -85,18 +85,18 @@ fn take_key(edit state: App, event: tui.Event, now: Duration) -> Bool {
   true
 }
 
-// A capital letter includes its Shift, so it arrives as `:plain`.
 fn button_for(key: tui.Key, mods: tui.Mods) -> Button? {
-  match (key, mods) {
-    (:left, :plain | :shift) => :left
-    (:right, :plain | :shift) => :right
-    (:up, :plain | :shift) => :up
-    (:down, :plain | :shift) => :down
-    (:char(' '), :plain) => :action
-    (:char('d' | 'D'), :plain) => :fake(:left)
-    (:char('f' | 'F'), :plain) => :fake(:right)
-    (:char('c' | 'C'), :plain) => :spin(:left)
-    (:char('v' | 'V'), :plain) => :spin(:right)
+  if mods is not (:plain | :shift) { return none }
+  match key {
+    :left => :left
+    :right => :right
+    :up => :up
+    :down => :down
+    :char(' ') => :action
+    :char('d' | 'D') => :fake(:left)
+    :char('f' | 'F') => :fake(:right)
+    :char('c' | 'C') => :spin(:left)
+    :char('v' | 'V') => :spin(:right)
     else => none
   }
 }
