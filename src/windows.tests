@@ -381,3 +381,24 @@ fn holds_winning_game(path: Str) -> Bool {
     and saved.notebook.size == 8
     and saved.notebook[7].ending.height is :high
 }
+
+test "a Space during a slow save doesn't skip the last result, and Q still leaves the game saved"
+    with scenarios {
+  set_time_limit(120s)
+  (keys, pause, result, goals) =
+    each((winning_game[19], 200ms, "GOAL!", 16), ("{up} ", 1050ms, "LANDED WITH THE BALL!", 15))
+
+  quits_at_once = each(false, true)
+  at_home(() => {
+    var window = Window.before_last_shot()
+    set_disk_fault(:slow(500ms))  // A save has two syncs.
+    _ = window.press(keys, pause)
+    if not quits_at_once {
+      expect window.press(" ", 1s).contains(result) and window.press("", 5s).contains(result)
+      expect window.press(" ").contains("You scored {goals} of 20.")
+    }
+
+    window.quit()
+    expect ladder_at_next_start().contains("The Rookie Best {goals}")
+  })
+}
