@@ -402,3 +402,39 @@ test "a Space during a slow save doesn't skip the last result, and Q still leave
     expect ladder_at_next_start().contains("The Rookie Best {goals}")
   })
 }
+
+test "however long its save takes, and whether or not it works, no early Space skips a result"
+    with scenarios {
+  set_time_limit(120s)
+  (keys, until_end, result) = each(
+    (winning_game[19], 0s, "GOAL!"),
+    ("{up} ", 925ms, "LANDED WITH THE BALL!"),
+    (up.repeat(4), 0s, "TOO MANY STEPS!"),
+  )
+
+  (saving_time, works) = (each(50ms, 900ms, 1m), each(true, false))
+  at_home(() => {
+    var window = Window.before_last_shot()
+    set_disk_fault(:stalled("/home/ann"))
+    _ = window.press(keys, until_end)
+
+    // Space is pressed again and again, until just short of 900 ms after the save has ended.
+    window.mash_space(saving_time)
+    set_disk_fault(if works { :ok } else { :error })
+    window.mash_space(880ms)
+    expect window.press("", 50ms).contains(result) and window.press("").contains("Space go on")
+
+    report = window.press(" ")
+    expect report.contains("FULL TIME") and report.contains("couldn't be saved") == not works
+  })
+}
+
+// Presses Space eleven times, of which the first is now and the last is after `time`.
+fn Window.mash_space(self, time: Duration) {
+  for _ in 0..10 {
+    @process.type_text(" ")
+    wait(time / 10)
+  }
+
+  @process.type_text(" ")
+}
