@@ -13,6 +13,7 @@
 10. The zone that the keeper dives for, and what he remembers of a shot, are the same with a stutter as without it.
 11. A stutter never adds time in the air, and never mends a step that was marked early or late.
 12. When I quit, each game that I finished is in my record, or I'm told that it couldn't be saved. The last try is a save like any other, so rules 7 and 9 hold for it.
+13. A Space that comes too soon never skips a result, even the twentieth.
 
 ## Other rules
 - The beat is 500 ms after the previous step or stutter. A step or jump within 70 ms of it adds 450 ms in the air, and one within 160 ms adds 250 ms. A jump lasts 900 ms with none of those, and 2,250 ms at best.
@@ -37,7 +38,7 @@
 - The report blames the habit that he quoted for a save on the side that it sent him to. A save at a sideways stretch, a lucky first guess, a wide ball and the two fouls are listed apart, and never get a star.
 - A sideways stretch despite a fake is listed as "your run was ragged, so he ignored the fake" or, if the run wasn't ragged, "he'd seen that fake too often". With no fake it's "you didn't fake, so he could stretch across", whatever the run.
 - A shot that he saved at the other height stays on its habit's row and in its count, with a star straight after its number. If any shot has a star, one line under the habits says "* He had your side, and stretched to the other height."
-- A result stays until at least 900 ms after the throw or the foul, so a late Space can't skip it. A thrown ball is in flight for the first 600 ms of that.
+- A result stays until at least 900 ms after the throw or the foul, so a late Space can't skip it. The twentieth stays until 900 ms after its save ends, whether or not that worked. A thrown ball is in flight for the first 600 ms after the throw, so a slow save can hide its flight.
 - A window that's too small doesn't pause the game. It takes no moves, but a jump still comes down, and a result's 900 ms still pass.
 - Ctrl-Z stops the game's clock, even in the air.
 - An arrow, Space, D, F, C or V with Shift does just what the plain key does. With Ctrl or Alt, with or without Shift, it does nothing.

@@ -12,6 +12,8 @@ There's a ladder of three keepers, and 14 goals against one open the next.
 
 Your best against each, and that notebook, are saved as a game's twentieth attempt ends. They're in .keeper-remembers in your home folder, or in the file that `--record` names. If that holds something else, the game says so and doesn't start. Delete the file to start afresh.
 
+The game is frozen while it saves, and can't tell when in that time a key was pressed. So on the twentieth result, Space is ignored until 900 ms after the save ends.
+
 If a finished game couldn't be saved, there's one more try when the program ends, by Q, Ctrl-C, a hangup or SIGTERM. If that fails too, a line on standard error says why, and Q exits with 1. There's no last try if the terminal or the disk is stuck for 10 seconds after a signal, which then ends the program outright.
 
 It needs a window of at least 80 by 24, and looks best with 256 colors. On a very slow link, keys are read late, and a shot can be called a landing. If the link stalls for over a second in the middle of an arrow with Shift, Ctrl or Alt, its last letter can be read as a key of its own, such as a fake.
@@ -52,7 +54,7 @@ These hold for any keys at any times. Several depend on your *marks*: early, goo
 - **Your record.** As the twentieth attempt ends, the score becomes your best against that keeper unless you had a better one, the notebook becomes that game's, and the record is due to be saved. Nothing else changes it, except picking up what other windows have saved, which lowers no best.
 - **Saving** keeps this window's latest notebook and, for each keeper, the higher of this window's best and the one read from the file. It never replaces a file that the game has found not to be a record. Telling a record from any other file, reading its bests, and that a save goes through at all are only tested.
 - **The last try.** A game counts as saved only once a save of your record has worked. If one is unsaved when the game's screen closes, your record is saved again, and a message is printed exactly when that doesn't work. With nothing unsaved, there's no last try. That each way out gets that far, the message's words and the exit code are only tested.
-- **Twenty attempts.** Full time comes after exactly twenty, and an attempt that's over never changes. No key moves on within 900 ms of the throw or the foul, and after that Space does.
+- **Twenty attempts.** Full time comes after exactly twenty, and an attempt that's over never changes. No key moves on within 900 ms of the throw or the foul, plus the time that its save took, if it had one. After that Space does. Timing the save is only tested.
 - **The report** has each attempt once: as a goal, or under what lost it. It blames a habit exactly when he saved a ball on the side that the habit sent him to. A shot earns a star exactly when it's blamed on a habit and didn't end where that habit says. A sideways stretch is put down to the lack of a fake, or else to a ragged run, or else to a stale fake.
 
 ## Where the proofs stop

@@ -13,8 +13,17 @@ pub const shortest_replay = 900ms
 
 pub type Button = left | right | up | down | action | fake(Direction) | spin(Direction)
 
+pub type Freeze = Duration where it >= 0s
+
 // The end of an attempt. `before` is the game just before the move that ended it.
-pub data Replay { before: Game, record: Record, started: Duration }
+pub data Replay {
+  before: Game,
+  record: Record,
+  started: Duration,
+  // How long a save kept keys from being read. There's no telling when in that time they were
+  // pressed, so the result stays this much longer.
+  frozen_for: Freeze = 0s,
+}
 
 pub type Screen = intro | ladder(chosen: Rival) | playing | replay(Replay) | report
 
@@ -79,10 +88,15 @@ pub fn App.back_at_ladder(self) -> App {
   App { progress: copy @progress, saving: @saving, screen: :ladder(@progress.hardest_open()) }
 }
 
-pub fn App.note_save(edit self, has_worked: Bool) {
+pub fn App.note_save(edit self, has_worked: Bool, took: Freeze) {
   claim @saving == if has_worked { :done } else { :failed }
+  claim @screen == match old @screen {
+    :replay(replay) => :replay(Replay { ..replay, frozen_for: took })
+    else => old @screen
+  }
 
   @saving = if has_worked { :done } else { :failed }
+  if edit @screen is :replay(replay) { replay.frozen_for = took }
 }
 
 pub fn App.is_in_game(self) -> Bool { @screen is :playing | :replay(_) }
@@ -99,6 +113,9 @@ pub fn App.catch_up(edit self, saved: Progress) {
 
 pub fn App.press(edit self, button: Button, now: Duration) {
   claim @follows_press(old self, button, now)
+
+  // A key that comes too soon never skips a result.
+  claim if old @screen is :replay(replay) and now - replay.started < 900ms { self == old self }
 
   match @screen {
     :intro => if button is :action { @screen = :ladder(@progress.hardest_open()) }
@@ -164,7 +181,9 @@ pub fn Replay.is_decided(self, now: Duration) -> Bool {
   @record.outcome is :cancelled(_) or now - @started >= flight_time
 }
 
-pub fn Replay.can_be_dismissed(self, now: Duration) -> Bool { now - @started >= shortest_replay }
+pub fn Replay.can_be_dismissed(self, now: Duration) -> Bool {
+  now - @started >= @frozen_for + shortest_replay
+}
 
 // What a button has to do. This is in terms of buttons and not moves, so that it judges `move_for`.
 pub spec fn App.follows_press(self, was: App, button: Button, now: Duration) -> Bool {
@@ -175,7 +194,7 @@ pub spec fn App.follows_press(self, was: App, button: Button, now: Duration) -> 
     :ladder(chosen) if button is :action =>
       @game == Game.new(chosen, was.progress.notebook) and @screen is :playing
     :ladder(_) if button is :up | :down => @game == was.game and @screen is :ladder(_)
-    :replay(replay) if button is :action and now - replay.started >= 900ms =>
+    :replay(replay) if button is :action and now - replay.started >= replay.frozen_for + 900ms =>
       @game == was.game and @screen is :playing | :report
     else => self == was
   }
@@ -208,6 +227,7 @@ pub spec fn App.follows_press_in_play(self, was: App, button: Button, now: Durat
 pub spec fn App.has_just_ended(self, was: App, now: Duration) -> Bool {
   @screen is :replay(replay)
     and replay.started == now
+    and replay.frozen_for == 0s
     and replay.before == was.game
     and replay.record.approach == was.game.current.approach
     and @game.records == was.game.records + [replay.record]

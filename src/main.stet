@@ -49,9 +49,13 @@ fn save_if_due(edit app: App, record: Path?) {
     == (old app.saving is :done or progress_file.save(_, old app.progress) returned _)
 
   if app.saving is not :due { return }
-  path = record else return app.note_save(has_worked: false)
-  progress_file.save(path, app.progress) catch _ { return app.note_save(has_worked: false) }
-  app.note_save(has_worked: true)
+  began = Clock.monotonic()
+  var has_worked = record is not none
+  if record is some(path) {
+    progress_file.save(path, app.progress) catch _ { has_worked = false }
+  }
+
+  app.note_save(has_worked, took: Clock.monotonic() - began)
 }
 
 // Tries again to save a finished game that's unsaved. Returns false, and says why, if that fails.

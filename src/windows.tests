@@ -412,15 +412,17 @@ test "however long its save takes, and whether or not it works, no early Space s
     (up.repeat(4), 0s, "TOO MANY STEPS!"),
   )
 
-  (saving_time, works) = (each(50ms, 900ms, 1m), each(true, false))
+  (saving_time, works) = (each(200ms, 900ms, 1m), each(true, false))
   at_home(() => {
     var window = Window.before_last_shot()
-    set_disk_fault(:stalled("/home/ann"))
-    _ = window.press(keys, until_end)
 
-    // Space is pressed again and again, until just short of 900 ms after the save has ended.
-    window.mash_space(saving_time)
+    // The save's first sync takes all of the time, and its second decides whether it works. Space
+    // is pressed again and again, until just short of 900 ms after that.
+    set_disk_fault(:slow(saving_time))
+    _ = window.press(keys, until_end)
+    window.mash_space(saving_time / 2)
     set_disk_fault(if works { :ok } else { :error })
+    window.mash_space(saving_time / 2)
     window.mash_space(880ms)
     expect window.press("", 50ms).contains(result) and window.press("").contains("Space go on")
 
