@@ -256,7 +256,8 @@ test "after twenty attempts the report shows the goals and the habits, until Ent
   expect player.press(" ").contains("20 to go") and player.state.game == Game.new(:rookie)
 }
 
-test "the longest reports can be read to the end in the smallest window" {
+// A player who's at the top of a report that's several rows too long for the window.
+fn Player.at_long_report() -> Player {
   // Nearly every one of these is lost to a different habit. A v stands for ↓.
   attempts = "< d<v |^ d> |> f>v |< < |^  |^ d>v |> d> |^ v |< <v |> > |< f>v |< <v |^ d>v |^ f> "
     + "|> d>v |> <v |> d> |^ > |^ f>v |> f< "
@@ -268,9 +269,32 @@ test "the longest reports can be read to the end in the smallest window" {
     _ = player.press(" ")
   }
 
+  player
+}
+
+test "the longest reports can be read to the end in the smallest window" {
+  var player = Player.at_long_report()
   expect player.screen().contains("FULL TIME") and not player.screen().contains("Other lost shots")
   expect player.press(down.repeat(10)).contains("he made a lucky first guess")
   expect player.press(up.repeat(10)).contains("The habits that gave you away")
+}
+
+// Sends the pieces of a key 100 ms apart, and returns what's then on the screen.
+fn Player.send_apart(edit self, pieces: [Text]) -> Text {
+  for piece in pieces { _ = @press(piece, wait: 100ms) }
+  @screen()
+}
+
+test "on the report an arrow scrolls one row, with Shift or in pieces, but not with Ctrl" {
+  var player = Player.at_long_report()
+  top = player.screen()
+  lower = player.press(down)
+  expect lower.lines()[4].starts_with(top.lines()[5].first_bytes(70)) and player.press(up) == top
+
+  form = each("\x1b|[|B", "\x1b|[B", "\x1b[|B", "\x1b[1;2B", "\x1b|[1;2B")
+  expect player.send_apart(form.split('|').map(piece => "{piece}")) == lower
+  expect player.send_apart(form.split('|').map(piece => piece.replace("B", "A"))) == top
+  expect player.press("\x1b[1;5B") == top and player.press("\r").contains("Choose a keeper")
 }
 
 test "the score marks each goal, each save and each other loss" {
