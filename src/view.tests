@@ -297,6 +297,16 @@ test "on the report an arrow scrolls one row, with Shift or in pieces, but not w
   expect player.press("\x1b[1;5B") == top and player.press("\r").contains("Choose a keeper")
 }
 
+test "a burst of arrows stops at each end of the report, and comes straight back" {
+  var player = Player.at_long_report()
+  (to_top, to_end) = each((up, down), (shift_up, shift_down))
+  second_row = player.press(down)
+  _ = player.press(down.repeat(30))
+  next_to_last = player.press(up)
+  expect player.press("{to_top.repeat(30)}{to_end}") == second_row
+  expect player.press("{to_end.repeat(30)}{to_top}") == next_to_last
+}
+
 test "the score marks each goal, each save and each other loss" {
   var player = Player.new()
   for keys in ["{up} d{right} ", "{up} d{right} ", "{up} {right}v ", up.repeat(4)] {
@@ -859,6 +869,38 @@ test "a key does the same however its bytes are held up, and so does the next" {
   _ = lagging.press(key[first_cut..last_cut], wait: 100ms)
   _ = lagging.press("{key[last_cut..]}D")
   expect lagging.state == direct.state and not lagging.session.has_quit()
+}
+
+// This compares what's drawn, since not all that a key can change is in the game's state.
+test "on every screen, an arrow in any form looks just like the plain one, or like no key" {
+  scene = each("intro", "ladder", "ground", "air", "result", "report")
+  start = match scene {
+    "intro" => Player.at_intro()
+    "ladder" => Player.at_ladder(all_open)
+    "report" => Player.at_long_report()
+    else => Player.new()
+  }
+
+  arrow = each("A", "B", "C", "D")
+  plain_forms = ["[{arrow}", "O{arrow}", "[1;2{arrow}", "[{arrow.lower_ascii()}"]
+  other_forms = List.filled_by(6, at => "[1;{at + 3}{arrow}") + ["O{arrow.lower_ascii()}"]
+  for form in plain_forms + other_forms {
+    for cuts in [(0, 0), (1, 1), (1, 2), (2, 2)] {
+      var direct = copy start, other = copy start
+      lead_in = match scene {
+        "ladder" | "ground" => up
+        "air" => "{up} "
+        "result" => four_steps
+        else => down
+      }
+
+      key = "\x1b{form}"
+      _ = direct.press(lead_in, wait: 200ms)
+      _ = other.press(lead_in)
+      expect other.send_apart([key[..cuts.0], key[cuts.0..cuts.1], key[cuts.1..]])
+        == direct.press(if plain_forms.has(form) { "\x1b[{arrow}" } else { "" }, wait: 100ms)
+    }
+  }
 }
 
 test "a slip of the finger onto Esc, [ or O doesn't change the next key" {
