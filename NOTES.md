@@ -41,9 +41,10 @@
 - A result stays until at least 900 ms after the throw or the foul, so a late Space can't skip it. The twentieth stays until 900 ms after its save ends, whether or not that worked. A thrown ball is in flight for the first 600 ms after the throw, so a slow save can hide its flight.
 - A window that's too small doesn't pause the game. It takes no moves, but a jump still comes down, and a result's 900 ms still pass.
 - Ctrl-Z stops the game's clock, even in the air.
-- An arrow, Space, D, F, C or V with Shift does just what the plain key does. With Ctrl or Alt, with or without Shift, it does nothing.
+- An arrow, Space, D, F, C or V with Shift does just what the plain key does, on every screen. With Ctrl or Alt, with or without Shift, it does nothing.
 - A key counts from when the game reads its last byte. Any of those keys whose bytes arrive apart is still that key, with or without Shift, but on a link too slow for the picture, keys are read late and a shot can miss the landing.
 - If a key with Shift, Ctrl or Alt stalls for over a second after three or more of its bytes came together, those are dropped and the rest is read as typing.
+- rxvt sends an arrow with Alt as Esc and then the arrow, so if its bytes arrive apart it counts as the plain arrow.
 - In a stutter the attacker lifts a foot, and neither he nor the keeper is moved by it.
 - The attacker, and the ball in his hand, are never drawn in the goal mouth.
 - The ladder's choice starts on the hardest open keeper. ↑ and ↓ move among the open ones without wrapping.

@@ -30,7 +30,8 @@ It needs a window of at least 80 by 24, and looks best with 256 colors. On a ver
 | | C, V | Spin the bounce left or right, which also gets it under a high dive. |
 | | Space | Shoot. |
 | After a shot | Space | Go on. |
-| At full time | Enter | Go back to the ladder. |
+| At full time | ↑ ↓ | Scroll the report, with or without Shift. |
+| | Enter | Go back to the ladder. |
 | Any time | Q | Quit. |
 
 If you've lost the beat, a *stutter* step on the spot starts it again. It's never early or late, and it's one of your three steps, so it can save a run from being ragged, though it doesn't mend an early or late step. Its price is that it earns no time in the air. You have one in each attempt, between your first step and your jump. The keeper doesn't notice it, so to him ← ↓ → is the run ← →.
@@ -66,8 +67,8 @@ What counts as the same cue is defined by `Situation.shows`. The keeper's list o
 - That every key and frame is delivered with the right time, that a key whose bytes arrive apart is put back together, that a window that's too small takes no moves while a jump still comes down, how the keys move the aim, and how a run is timed. The whole view is compared with a plain referee (src/referee.tests), on generated input and over whole games.
 - The meaning of each cue, by examples and against a plain model of his whole read.
 - That a save that's due is made before the next key, and that the record survives a restart, two windows, a full disk, a crash and a power cut. These run on a simulated disk (src/windows.tests, src/progress_file.tests).
-- How ↑ and ↓ move on the ladder, and when the report says that a keeper is now open.
-- All that's drawn or put into words, including the ladder, the warnings, the shirts, that the attacker stays out of the goal mouth, the counts that he quotes, his notebook, the score, and the report's rows, their order, the stars on them and the line that explains a star. These have examples and generated input.
+- How ↑ and ↓ move on the ladder and scroll the report, and when the report says that a keeper is now open.
+- All that's drawn or put into words, including the ladder, the keys at the foot, the warnings, the shirts, that the attacker stays out of the goal mouth, the counts that he quotes, his notebook, the score, and the report's rows, their order, the stars on them and the line that explains a star. These have examples and generated input.
 - Starting, quitting and putting the terminal back. Each way out is tried with each of four reasons for a failed save, and signals also during a slow one. One script plays a whole game of the built program on a terminal, and checks that it was saved.
 
 ## The code

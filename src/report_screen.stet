@@ -31,6 +31,8 @@ pub fn show(played: Game, opened: Rival? = none, is_unsaved: Bool = false) {
   })
 }
 
+pub fn scroll_by(rows: Int) { ui.scroll_by("losses", rows) }
+
 fn show_losses(records: [Record]) {
   losses = report.losses(records)
   habits = losses.filter(loss => loss.cause is :habit(_))

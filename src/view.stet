@@ -51,6 +51,7 @@ fn show_screen(edit state: App, now: Duration) {
       ui.canvas((edit frame) => play_screen.draw(edit frame, state, now))
     }
     :report => {
+      intercept_whole_keys(event => scroll_report(event))
       report_screen.show(state.game, state.opened, is_unsaved: state.saving is :failed)
 
       // This isn't Space, which a player who's hurrying through results would press once too often.
@@ -60,6 +61,11 @@ fn show_screen(edit state: App, now: Duration) {
 }
 
 fn take_buttons(edit state: App, now: Duration) {
+  intercept_whole_keys(event => take_key(edit state, event, now))
+}
+
+// Like `ui.intercept_keys`, but a key whose bytes arrived apart is put back together.
+fn intercept_whole_keys(handler: fn(tui.Event) -> Bool) {
   ui.with_state(
     "keys",
     "",
@@ -67,7 +73,7 @@ fn take_buttons(edit state: App, now: Duration) {
     key_joiner.decode,
     key_joiner.encode,
     (edit joiner) => {
-      ui.intercept_keys(event => take_key(edit state, joiner.join(event) else return true, now))
+      ui.intercept_keys(event => handler(joiner.join(event) else return true))
     },
   )
 }
@@ -82,6 +88,18 @@ fn take_key(edit state: App, event: tui.Event, now: Duration) -> Bool {
 
   :key(key, mods) = event else return false
   state.press(button_for(key, mods) else return false, now)
+  true
+}
+
+// Returns false, and leaves the event to others, unless it's ↑ or ↓.
+fn scroll_report(event: tui.Event) -> Bool {
+  :key(key, mods) = event else return false
+  match button_for(key, mods) {
+    some(:up) => report_screen.scroll_by(-1)
+    some(:down) => report_screen.scroll_by(1)
+    else => return false
+  }
+
   true
 }
 
