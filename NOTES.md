@@ -1,5 +1,8 @@
 # Notes
 
+## Open question
+- How long may a signal wait for a stuck terminal or disk? If the screen hasn't been left 10 seconds after one, the program is ended outright, with no last try, which is the one exception to rule 12. That takes a terminal that has stopped taking output, or a disk that takes several seconds for each sync. With no limit the rule would always hold, but SIGTERM could never end a game on a stuck terminal.
+
 ## Rules that must always hold
 1. No keeper ever peeks. His dive is the same wherever I aim and however I spin the ball.
 2. The keeper dives for the ending that has most often followed something he can see me doing now, and the counts that he quotes are true of his memory, scouted shots included. If all the sure cues agree on an ending, he dives for it.
@@ -53,5 +56,4 @@
 - A missing or empty record file is a fresh start. Any other file that can't be read as a record stops the program at the start, with its name on standard error and exit code 1.
 - If saving fails, the report says "Your record couldn't be saved.", and my progress lasts until I quit. The next finished game tries again, with all of it, and so does leaving the program. Saving fails if the file's folder is missing, if the file is no longer a record, if there's neither a home folder nor `--record`, or if another window holds the file for 3 seconds.
 - The last try comes after the terminal is put back, and no signal but SIGKILL cuts it short. If it fails, the line is "keeper: your record couldn't be saved to FILE: REASON", or has no " to FILE" if there's no file to name.
-- A signal ends the program outright, with no last try, if the screen hasn't been left 10 seconds later. That takes a terminal that has stopped taking output, or a disk that takes over 5 seconds to sync.
 - Between games, a window picks up what other windows have saved, at each key. While its own last game is unsaved, it keeps that game's notebook.

@@ -54,7 +54,7 @@ These hold for any keys at any times. Several depend on your *marks*: early, goo
 - **The ladder.** The Rookie is always open, and the others exactly when your best against the one before is 14 or more. The choice starts on the hardest who's open, and one who's locked can't be chosen or played.
 - **Your record.** As the twentieth attempt ends, the score becomes your best against that keeper unless you had a better one, the notebook becomes that game's, and the record is due to be saved. Nothing else changes it, except picking up what other windows have saved, which lowers no best.
 - **Saving** keeps this window's latest notebook and, for each keeper, the higher of this window's best and the one read from the file. It never replaces a file that the game has found not to be a record. Telling a record from any other file, reading its bests, and that a save goes through at all are only tested.
-- **The last try.** A game counts as saved only once a save of your record has worked. If one is unsaved when the game's screen closes, your record is saved again, and a message is printed exactly when that doesn't work. With nothing unsaved, there's no last try. That each way out gets that far, the message's words and the exit code are only tested.
+- **The last try.** A game counts as saved only once a save of your record has worked. If one is unsaved when the game's screen closes, there's another try at saving your record, if it has a file, and a message is printed exactly when the game is still unsaved. With nothing unsaved, there's no last try. That each way out gets that far, which file is written, the message's words and the exit code are only tested.
 - **Twenty attempts.** Full time comes after exactly twenty, and an attempt that's over never changes. No key moves on within 900 ms of the throw or the foul, plus the time that its save took, if it had one. After that Space does. Timing the save is only tested.
 - **The report** has each attempt once: as a goal, or under what lost it. It blames a habit exactly when he saved a ball on the side that the habit sent him to. A shot earns a star exactly when it's blamed on a habit and didn't end where that habit says. A sideways stretch is put down to the lack of a fake, or else to a ragged run, or else to a stale fake.
 

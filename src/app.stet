@@ -84,6 +84,7 @@ pub fn App.new(record: Progress) -> App {
 // Leaves the game behind, and keeps the record.
 pub fn App.back_at_ladder(self) -> App {
   claim result.progress == @progress and result.screen == :ladder(@progress.hardest_open())
+  claim result.saving == @saving
 
   App { progress: copy @progress, saving: @saving, screen: :ladder(@progress.hardest_open()) }
 }

@@ -62,6 +62,7 @@ fn save_if_due(edit app: App, record: Path?) {
 fn save_at_exit(app: App, record: Path?) -> Bool {
   claim result == (app.saving is :done or progress_file.save returned _)
   claim result == not io.report called
+  claim if app.saving is not :done and record is not none { progress_file.save called }
 
   // It saves nothing but the record, which only a finished game changes.
   claim before progress_file.save(_, latest) { app.saving is not :done and latest == app.progress }
