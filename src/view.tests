@@ -53,27 +53,51 @@ fn Player.press(edit self, keys: Str, wait: Duration = 0s) -> Text {
   @screen()
 }
 
-// Sends the key a byte at a time.
-fn Player.trickle(edit self, key: Str, gap: Duration = 100ms) {
-  for at in 0..key.size {
-    _ = @press(key[at..at + 1], wait: if at + 1 < key.size { gap } else { 0s })
-  }
+// Sends the pieces of a key `gap` apart, waits, and returns what's then on the screen.
+fn Player.press_apart(
+  edit self,
+  pieces: [Text],
+  gap: Duration = 100ms,
+  wait: Duration = 0s,
+) -> Text {
+  for piece in pieces[..pieces.size - 1] { _ = @press(piece, wait: gap) }
+  @press(pieces[pieces.size - 1], wait)
 }
 
-fn Player.run_and_jump(edit self) {
-  for key in [up, up, up] { _ = @press(key, wait: 500ms) }
-  _ = @press(" ")
+fn byte_by_byte(key: Str) -> List<Text> { List.filled_by(key.size, at => "{key[at..at + 1]}") }
+
+// Returns three pieces, of which some may be empty.
+fn cut_at(keys: Str, cuts: (Int, Int)) -> List<Text> {
+  [keys[..cuts.0], keys[cuts.0..cuts.1], keys[cuts.1..]]
+}
+
+// Keys on the ground, each with how long after the one before it's pressed.
+type TimedKeys = List<(Text, Duration)>
+
+const clean_run: TimedKeys = [(up, 0s), (up, 500ms), (up, 500ms), (" ", 500ms)]
+const late_jump: TimedKeys = [(up, 0s), (up, 500ms), (up, 500ms), (" ", 750ms)]
+const two_steps: TimedKeys = [(up, 0s), (up, 500ms), (" ", 500ms)]
+const one_step: TimedKeys = [(up, 0s), (" ", 500ms)]
+
+fn Player.run(edit self, keys: TimedKeys) {
+  for (key, gap) in keys {
+    _ = @press("", wait: gap)
+
+    // No run is called ragged before its jump.
+    if key == " " { expect not @sight().contains("Ragged run") }
+    _ = @press(key)
+  }
 }
 
 test "a fake one way and a shot the other scores, and then he's ready for it" {
   var player = Player.new()
-  player.run_and_jump()
+  player.run(clean_run)
   first = player.press("d{right} ", wait: 1s)
   expect first.contains("GOAL! You went high right. He went high left.")
   expect first.contains("Goals 1") and first.contains("19 to go")
 
   _ = player.press(" ")
-  player.run_and_jump()
+  player.run(clean_run)
   second = player.press("d{right} ", wait: 1s)
   expect second.contains("SAVED! You went high right, and so did he.")
   expect second.contains("His read: given the choice, you go high right (1 of 1).")
@@ -133,9 +157,9 @@ test "when the sure cues disagree, the one seen most often wins" {
 
 test "a sure cue that agrees with the strongest isn't the one that he quotes" {
   high_left = "{right}{right}{right} d{left} "
-  one_step = "{up} f{right} "
+  hurried = "{up} f{right} "
   var player = Player.new()
-  results = player.play(List.filled(4, favourite) + [high_left, one_step, one_step, one_step])
+  results = player.play(List.filled(4, favourite) + [high_left, hurried, hurried, hurried])
   expect results[7].ends_with("His read: given the choice, you go high right (6 of 7).")
 }
 
@@ -148,21 +172,21 @@ test "each key in the air does what the screen says" {
   )
 
   var player = Player.new()
-  player.run_and_jump()
+  player.run(clean_run)
   expect player.press(keys, wait: 1s).contains(result)
 }
 
 test "an aim key that arrives in two pieces isn't a fake" {
   (start, rest) = each(("\x1b", "[D"), ("\x1b[", "D"))
   var player = Player.new()
-  player.run_and_jump()
-  _ = player.press(start, wait: 100ms)
-  expect player.press("{rest} ", wait: 1s).contains("You went high left. He went high middle")
+  player.run(clean_run)
+  expect player.press_apart([start, "{rest} "], wait: 1s)
+    .contains("You went high left. He went high middle")
 }
 
 test "the score doesn't give away a ball that's still on its way" {
   var player = Player.new()
-  player.run_and_jump()
+  player.run(clean_run)
   expect player.press("d{right} ", wait: 300ms).contains("Goals 0")
 }
 
@@ -183,7 +207,7 @@ test "a player who holds Shift can step, fake and aim, even if the keys come a b
   is_lagging = each(false, true)
   var player = Player.new()
   for key in [shift_left, " ", "D", shift_right] {
-    if is_lagging { player.trickle(key) } else { _ = player.press(key) }
+    _ = if is_lagging { player.press_apart(byte_by_byte(key)) } else { player.press(key) }
   }
 
   expect player.press(" ", wait: 1s).contains("GOAL! You went high right. He went high left.")
@@ -208,7 +232,7 @@ test "a fourth step with Shift is a foul" {
 
 test "the attacker lands with no key pressed, and a late shot doesn't dismiss that" {
   var player = Player.new()
-  player.run_and_jump()
+  player.run(clean_run)
   expect player.press("", wait: 2200ms).contains("In the air!")
   expect player.press("", wait: 100ms).contains("LANDED WITH THE BALL!")
   screen = player.press(" ")
@@ -233,7 +257,7 @@ test "Enter doesn't skip the report while the last result is on show" {
 
 test "q quits in the middle of a jump" {
   var player = Player.new()
-  player.run_and_jump()
+  player.run(clean_run)
   _ = player.press(each("q", "Q"))
   expect player.session.has_quit()
 }
@@ -279,21 +303,16 @@ test "the longest reports can be read to the end in the smallest window" {
   expect player.press(up.repeat(10)).contains("The habits that gave you away")
 }
 
-// Sends the pieces of a key 100 ms apart, and returns what's then on the screen.
-fn Player.send_apart(edit self, pieces: [Text]) -> Text {
-  for piece in pieces { _ = @press(piece, wait: 100ms) }
-  @screen()
-}
-
 test "on the report an arrow scrolls one row, with Shift or in pieces, but not with Ctrl" {
   var player = Player.at_long_report()
   top = player.screen()
   lower = player.press(down)
   expect lower.lines()[4].starts_with(top.lines()[5].first_bytes(70)) and player.press(up) == top
 
-  form = each("\x1b|[|B", "\x1b|[B", "\x1b[|B", "\x1b[1;2B", "\x1b|[1;2B")
-  expect player.send_apart(form.split('|').map(piece => "{piece}")) == lower
-  expect player.send_apart(form.split('|').map(piece => piece.replace("B", "A"))) == top
+  pieces: List<Text> =
+    each(["\x1b", "[", "B"], ["\x1b", "[B"], ["\x1b[", "B"], [shift_down], ["\x1b", "[1;2B"])
+  expect player.press_apart(pieces, wait: 100ms) == lower
+  expect player.press_apart(pieces.map(piece => piece.replace("B", "A")), wait: 100ms) == top
   expect player.press("\x1b[1;5B") == top and player.press("\r").contains("Choose a keeper")
 }
 
@@ -327,7 +346,7 @@ test "the marker is in the middle of the track on the beat, and each press is gr
 
 test "the air bar runs down" {
   var player = Player.new()
-  player.run_and_jump()
+  player.run(clean_run)
   expect player.screen().count("━") == 50
   expect player.press("", wait: 1800ms).count("━") == 10
 }
@@ -363,7 +382,7 @@ test "a window that's too small takes no steps, and a large one has the game in 
 
 test "a jump comes down while the window is too small" {
   var player = Player.new()
-  player.run_and_jump()
+  player.run(clean_run)
   player.session.resize(each((79, 24), (80, 23)))
   expect player.screen().contains("at least 80 by 24")
   _ = player.press(each("", " "), wait: 3s)
@@ -375,7 +394,7 @@ test "a jump comes down while the window is too small" {
 
 test "a window that's briefly too small takes no shot, and doesn't move the landing" {
   var player = Player.new()
-  player.run_and_jump()
+  player.run(clean_run)
   player.session.resize((79, 24))
   _ = player.screen()
   _ = player.press("d{right} ", wait: 1s)
@@ -436,7 +455,7 @@ test "13 goals leave the Cat locked, 14 open him, and a worse game leaves the be
 test "beating the Cat with clean runs opens the Professor" {
   var player = Player.new(cat_open)
   for keys in winning_game() {
-    player.run_and_jump()
+    player.run(clean_run)
     _ = player.play([keys.trim_prefix("{up} ")])
   }
 
@@ -488,27 +507,12 @@ fn Player.give_up(edit self) -> Text {
   @screen().words().list().join(" ")
 }
 
-// "short" is one ↑, "two steps" are on the beat, and "late" has the jump 750 ms after the third.
-fn Player.take_run(edit self, kind: Str) {
-  gaps: List<Duration> = match kind {
-    "clean" => [500ms, 500ms, 500ms]
-    "late" => [500ms, 500ms, 750ms]
-    "two steps" => [500ms, 500ms]
-    "short" => [500ms]
-    else => panic("that's no run")
-  }
-
-  for gap in gaps { _ = @press(up, wait: gap) }
-  expect not @sight().contains("Ragged run")
-  _ = @press(" ")
-}
-
 test "the Cat ignores a fake after a ragged run, and says so" {
   opponent = each(Rival.rookie, Rival.cat)
-  kind = each("clean", "two steps", "late")
-  is_punished = opponent is :cat and kind != "clean"
+  run = each(clean_run, two_steps, late_jump)
+  is_punished = opponent is :cat and run != clean_run
   var player = Player.against(opponent)
-  player.take_run(kind)
+  player.run(run)
   expect player.sight().contains("Ragged run") == is_punished
   expect player.play(["d "])[0].starts_with(
     if is_punished {
@@ -529,15 +533,15 @@ test "a stretch with no fake is put down to that, however ragged the run" {
 }
 
 test "spin gets under the Cat only after a clean run" {
-  kind = each("clean", "short")
+  run = each(clean_run, one_step)
   var player = Player.against(:cat)
   expect player.play(["{up} d{right} "])[0].starts_with("GOAL!")
-  player.take_run(kind)
+  player.run(run)
   result = player.play(["dv "])[0]
   expect result.contains("You went low right. He went high right")
-  expect result.starts_with(if kind == "clean" { "GOAL!" } else { "SAVED!" })
+  expect result.starts_with(if run == clean_run { "GOAL!" } else { "SAVED!" })
   expect player.give_up().contains("given the choice, you go high right shot 2*")
-    == (kind == "short")
+    == (run == one_step)
 }
 
 // A player on the ladder, after a game against the Rookie of high left and high right in turn.
@@ -558,16 +562,16 @@ test "the Professor starts with the last game's notebook, and the Cat with none"
 }
 
 test "the Professor reads a first shot from his scouting, and ignores a stale fake" {
-  (kind, keys, warnings, cause) = each(
-    ("clean", "f", "", ""),
-    ("clean", "d", ", Stale fake", "he'd seen that fake too often"),
-    ("short", "d", ", Ragged run, Stale fake", "your run was ragged, so he ignored the fake"),
-    ("clean", "dc", ", Stale fake", ""),
+  (run, keys, warnings, cause) = each(
+    (clean_run, "f", "", ""),
+    (clean_run, "d", ", Stale fake", "he'd seen that fake too often"),
+    (one_step, "d", ", Ragged run, Stale fake", "your run was ragged, so he ignored the fake"),
+    (clean_run, "dc", ", Stale fake", ""),
   )
 
   var player = Player.scouted()
   _ = player.press(" ")
-  player.take_run(kind)
+  player.run(run)
   expect not player.sight().contains("Stale fake")
   _ = player.press(keys)
   expect player.sight().ends_with("?{warnings}")
@@ -587,7 +591,7 @@ test "a fake is stale from its fourth time, and what he saw stays on show throug
 
   for at, (aim, result) in [(right, "GOAL!"), (right, "SAVED!"), (up, "GOAL!"), (up, "SAVED!")] {
     sight = if at == 3 { "↑ ↑ ↑  ←   ?, Stale fake" } else { "↑ ↑ ↑  ←   ?" }
-    player.take_run("clean")
+    player.run(clean_run)
     for (keys, wait) in [("d{aim}", 0s), (" ", 300ms), ("", 1s)] {
       _ = player.press("{keys}", wait)
       expect player.sight() == sight
@@ -628,15 +632,6 @@ test "the keeper's name shows in play, on a result and on the report" {
   }
 }
 
-// Presses the first key, and then each of the others that long after the one before.
-fn Player.run(edit self, first: Str, others: [(Str, Duration)]) {
-  _ = @press(first)
-  for (key, gap) in others {
-    _ = @press("", wait: gap)
-    _ = @press(key)
-  }
-}
-
 // The words beside the meter.
 fn Player.marks(edit self) -> Text {
   screen = @screen()
@@ -650,7 +645,7 @@ fn Player.hang_time(self) -> Duration? {
 test "a stutter saves a run that a late step would have made ragged" {
   opponent = each(Rival.all)
   var player = Player.against(opponent)
-  player.run(up, [(down, 900ms), (up, 500ms), (" ", 500ms)])
+  player.run([(up, 0s), (down, 900ms), (up, 500ms), (" ", 500ms)])
   expect player.marks() == "stutter perfect perfect" and player.hang_time() == 1800ms
   expect player.sight() == "↑ ↑    -   ?"
   expect player.play(["d "])[0].starts_with("GOAL! You went high middle. He went high left.")
@@ -658,17 +653,17 @@ test "a stutter saves a run that a late step would have made ragged" {
 
 test "a late step in place of the stutter is ragged, and the same shot is saved" {
   var player = Player.against(:cat)
-  player.run(up, [(up, 900ms), (up, 500ms), (" ", 500ms)])
+  player.run([(up, 0s), (up, 900ms), (up, 500ms), (" ", 500ms)])
   expect player.marks() == "late perfect perfect" and player.sight() == "↑ ↑ ↑  -   ?, Ragged run"
   expect player.play(["d "])[0].starts_with("SAVED!")
 }
 
 test "a stutter can be the third step, and he follows the step before it" {
   var player = Player.against(:cat)
-  player.run(left, [(right, 500ms), (down, 2s)])
+  player.run([(left, 0s), (right, 500ms), (down, 2s)])
   expect player.screen().contains("Now jump, on the green!") and player.screen().contains("Beat █")
 
-  player.run("", [(" ", 620ms)])
+  player.run([(" ", 620ms)])
   expect player.marks() == "perfect stutter good" and player.hang_time() == 1600ms
   expect player.sight() == "← →    -   ?"
   expect player.play(["{right} "])[0].starts_with("SAVED! You went high right, and so did he.")
@@ -682,14 +677,14 @@ test "a stutter doesn't mend a late step before it or after it" {
   )
 
   var player = Player.against(:cat)
-  player.run(up, [second, third, (" ", 500ms)])
+  player.run([(up, 0s), second, third, (" ", 500ms)])
   expect player.marks() == marks and player.hang_time() == 1350ms
   expect player.sight() == "↑ ↑    -   ?, Ragged run"
 }
 
 test "a second ↓ does nothing, and a step and a stutter are too short a run" {
   var player = Player.against(:cat)
-  player.run(up, [(down, 500ms), (down, 300ms), (" ", 200ms)])
+  player.run([(up, 0s), (down, 500ms), (down, 300ms), (" ", 200ms)])
   expect player.marks() == "stutter perfect" and player.hang_time() == 1350ms
   expect player.sight() == "↑      -   ?, Ragged run"
 }
@@ -697,7 +692,7 @@ test "a second ↓ does nothing, and a step and a stutter are too short a run" {
 test "↓ does nothing before a step, then stutters and then aims low, all with Shift held" {
   var player = Player.against(:cat)
   expect player.press(each(down, shift_down)).contains("Take your first step when you're ready.")
-  player.run(shift_up, [(shift_down, 900ms), (shift_up, 500ms), (" ", 500ms)])
+  player.run([(shift_up, 0s), (shift_down, 900ms), (shift_up, 500ms), (" ", 500ms)])
   expect player.marks() == "stutter perfect perfect"
   expect player.play(["D{shift_down} "])[0]
     .starts_with("GOAL! You went low middle. He went high left.")
@@ -830,7 +825,7 @@ test "an arrow with Shift is the plain arrow, and one with Ctrl or Alt does noth
   _ = whole.press(moment, wait: 500ms)
   _ = whole.press(key)
   _ = lagging.press(moment)
-  lagging.trickle(key)
+  _ = lagging.press_apart(byte_by_byte(key))
   expect whole.state == plain.state and lagging.state == plain.state
 }
 
@@ -850,14 +845,14 @@ test "Space or a letter with Shift is the plain key, and with Ctrl or Alt does n
   _ = whole.press(moment, wait: pause + 60ms * (sent.size - 1))
   _ = whole.press(sent)
   _ = lagging.press(moment, wait: pause)
-  lagging.trickle(sent, gap: 60ms)
+  _ = lagging.press_apart(byte_by_byte(sent), gap: 60ms)
   expect whole.state == plain.state and lagging.state == plain.state
 }
 
 // The library waits a second for the rest of a key, except after its first and second bytes.
 test "a key does the same however its bytes are held up, and so does the next" {
   key = long_keys[each(0..long_keys.size)]
-  (first_cut, last_cut) = each((1, 1), (1, 2), (2, 2))
+  cuts = each((1, 1), (1, 2), (2, 2))
   moment = moments[each(0..moments.size)]
 
   var direct = Player.new(), lagging = Player.new()
@@ -865,9 +860,7 @@ test "a key does the same however its bytes are held up, and so does the next" {
   _ = direct.press("{key}D")
 
   _ = lagging.press(moment)
-  _ = lagging.press(key[..first_cut], wait: 100ms)
-  _ = lagging.press(key[first_cut..last_cut], wait: 100ms)
-  _ = lagging.press("{key[last_cut..]}D")
+  _ = lagging.press_apart(cut_at("{key}D", cuts))
   expect lagging.state == direct.state and not lagging.session.has_quit()
 }
 
@@ -897,7 +890,7 @@ test "on every screen, an arrow in any form looks just like the plain one, or li
       key = "\x1b{form}"
       _ = direct.press(lead_in, wait: 200ms)
       _ = other.press(lead_in)
-      expect other.send_apart([key[..cuts.0], key[cuts.0..cuts.1], key[cuts.1..]])
+      expect other.press_apart(cut_at(key, cuts), wait: 100ms)
         == direct.press(if plain_forms.has(form) { "\x1b[{arrow}" } else { "" }, wait: 100ms)
     }
   }
