@@ -1,5 +1,3 @@
-// A Session runs the view with no terminal.
-
 import random
 import ./aim { Aim }
 import ./approach { Approach }
@@ -8,60 +6,12 @@ import ./keeper { Keeper }
 import ./progress { Bests, Progress }
 import ./referee { Call, Press, Referee, Try }
 import ./rival { Rival }
-
-const left = "\x1b[D"
-const right = "\x1b[C"
-const up = "\x1b[A"
-const down = "\x1b[B"
-const shift_left = "\x1b[1;2D"
-const shift_right = "\x1b[1;2C"
-const shift_up = "\x1b[1;2A"
-const shift_down = "\x1b[1;2B"
-
-type Player { state: App, session: ui.Session }
-
-fn Player.at_intro(bests: Bests = Bests {}) -> Player {
-  state = App.new(Progress { bests, notebook: [] })
-  var player = Player { state, session: ui.Session.new((80, 24)) }
-  expect player.screen().contains("Teach him a habit")
-  player
+import ./screen_text { without_layout }
+import ./typing {
+  down, four_steps, left, right, shift_down, shift_left, shift_right, shift_up, up, winning_game,
 }
-
-// A player who has left the first screen.
-fn Player.at_ladder(bests: Bests = Bests {}) -> Player {
-  var player = Player.at_intro(bests)
-  expect player.press(" ").contains("14 goals open the next keeper")
-  player
-}
-
-// A player who has begun a game against the hardest keeper that these bests open.
-fn Player.new(bests: Bests = Bests {}) -> Player {
-  var player = Player.at_ladder(bests)
-  expect player.press(" ").contains("Take your first step")
-  player
-}
-
-fn Player.screen(edit self) -> Text {
-  @session.render((edit provider) => with ui.View = edit provider { show(edit @state) }).text()
-}
-
-// Types the keys, waits, and returns what's then on the screen.
-fn Player.press(edit self, keys: Str, wait: Duration = 0s) -> Text {
-  @session.send_keys(keys)
-  _ = @screen()
-  @session.advance(wait)
-  @screen()
-}
-
-// Sends the pieces of a key `gap` apart, waits, and returns what's then on the screen.
-fn Player.press_apart(
-  edit self,
-  pieces: [Text],
-  gap: Duration = 100ms,
-  wait: Duration = 0s,
-) -> Text {
-  for piece in pieces[..pieces.size - 1] { _ = @press(piece, wait: gap) }
-  @press(pieces[pieces.size - 1], wait)
+import ./view_tests/player {
+  Player, all_open, cat_open, clean_run, full_foot, key_for, late_jump, one_step, two_steps,
 }
 
 fn byte_by_byte(key: Str) -> List<Text> { List.filled_by(key.size, at => "{key[at..at + 1]}") }
@@ -71,26 +21,8 @@ fn cut_at(keys: Str, cuts: (Int, Int)) -> List<Text> {
   [keys[..cuts.0], keys[cuts.0..cuts.1], keys[cuts.1..]]
 }
 
-// Keys on the ground, each with how long after the one before it's pressed.
-type TimedKeys = List<(Text, Duration)>
-
-const clean_run: TimedKeys = [(up, 0s), (up, 500ms), (up, 500ms), (" ", 500ms)]
-const late_jump: TimedKeys = [(up, 0s), (up, 500ms), (up, 500ms), (" ", 750ms)]
-const two_steps: TimedKeys = [(up, 0s), (up, 500ms), (" ", 500ms)]
-const one_step: TimedKeys = [(up, 0s), (" ", 500ms)]
-
-fn Player.run(edit self, keys: TimedKeys) {
-  for (key, gap) in keys {
-    _ = @press("", wait: gap)
-
-    // No run is called ragged before its jump.
-    if key == " " { expect not @sight().contains("Ragged run") }
-    _ = @press(key)
-  }
-}
-
 test "a fake one way and a shot the other scores, and then he's ready for it" {
-  var player = Player.new()
+  var player = Player.in_game()
   player.run(clean_run)
   first = player.press("d{right} ", wait: 1s)
   expect first.contains("GOAL! You went high right. He went high left.")
@@ -107,19 +39,8 @@ test "a fake one way and a shot the other scores, and then he's ready for it" {
 const favourite = "{right}{right}{right} d{right} "
 const telltale = "{left}{left}{left} f{left}{down} "
 
-// Plays these attempts and goes on from each. Returns the two lines that gave each one's result.
-fn Player.play(edit self, attempts: [Text]) -> List<Text> {
-  var results = List<Text>()
-  for keys in attempts {
-    results.push(@press(keys, wait: 1s).lines()[21..23].map(line => line.trim()).join(" "))
-    _ = @press(" ")
-  }
-
-  results
-}
-
 test "a telltale on every fourth shot scores twice, and is then saved and reported" {
-  var player = Player.new()
+  var player = Player.in_game()
   results = player.play(List.filled_by(20, at => if at % 4 == 3 { telltale } else { favourite }))
   for shot in [4, 8] { expect results[shot - 1].starts_with("GOAL!") }
   for shot in [12, 16, 20] {
@@ -137,7 +58,7 @@ test "a telltale on every fourth shot scores twice, and is then saved and report
 
 test "breaking a telltale scores, and it's then no longer sure" {
   broken = "{left}{left}{left} f "
-  var player = Player.new()
+  var player = Player.in_game()
   results = player.play(List.filled(5, favourite) + [telltale, telltale, broken, telltale])
   expect results[7]
     == "GOAL! You went high middle. He went low left. "
@@ -149,7 +70,7 @@ test "breaking a telltale scores, and it's then no longer sure" {
 
 test "when the sure cues disagree, the one seen most often wins" {
   mixed = "{left}{left}{left} d{right} "
-  var player = Player.new()
+  var player = Player.in_game()
   expect player.play(List.filled(5, favourite) + [telltale, telltale, mixed])[7]
     == "SAVED! You went high right, and so did he. "
       + "His read: after a fake left, you go high right (5 of 5)."
@@ -158,7 +79,7 @@ test "when the sure cues disagree, the one seen most often wins" {
 test "a sure cue that agrees with the strongest isn't the one that he quotes" {
   high_left = "{right}{right}{right} d{left} "
   hurried = "{up} f{right} "
-  var player = Player.new()
+  var player = Player.in_game()
   results = player.play(List.filled(4, favourite) + [high_left, hurried, hurried, hurried])
   expect results[7].ends_with("His read: given the choice, you go high right (6 of 7).")
 }
@@ -171,33 +92,33 @@ test "each key in the air does what the screen says" {
     ("{right}v ", "WIDE! The spin took it outside the post."),
   )
 
-  var player = Player.new()
+  var player = Player.in_game()
   player.run(clean_run)
   expect player.press(keys, wait: 1s).contains(result)
 }
 
 test "an aim key that arrives in two pieces isn't a fake" {
   (start, rest) = each(("\x1b", "[D"), ("\x1b[", "D"))
-  var player = Player.new()
+  var player = Player.in_game()
   player.run(clean_run)
   expect player.press_apart([start, "{rest} "], wait: 1s)
     .contains("You went high left. He went high middle")
 }
 
 test "the score doesn't give away a ball that's still on its way" {
-  var player = Player.new()
+  var player = Player.in_game()
   player.run(clean_run)
   expect player.press("d{right} ", wait: 300ms).contains("Goals 0")
 }
 
 test "a held arrow is one foul" {
-  var player = Player.new()
+  var player = Player.in_game()
   screen = player.press(left.repeat(30), wait: 1s)
   expect screen.contains("TOO MANY STEPS!") and screen.contains("19 to go")
 }
 
 test "any arrow that steps is a foul after any three" {
-  var player = Player.new()
+  var player = Player.in_game()
   _ = player.press(each(left, up, right).repeat(3))
   screen = player.press(each(left, up, right))
   expect screen.contains("TOO MANY STEPS!") and screen.contains("19 to go")
@@ -205,7 +126,7 @@ test "any arrow that steps is a foul after any three" {
 
 test "a player who holds Shift can step, fake and aim, even if the keys come a byte at a time" {
   is_lagging = each(false, true)
-  var player = Player.new()
+  var player = Player.in_game()
   for key in [shift_left, " ", "D", shift_right] {
     _ = if is_lagging { player.press_apart(byte_by_byte(key)) } else { player.press(key) }
   }
@@ -225,13 +146,13 @@ test "Shift+Space starts, jumps, shoots and goes on, as either kind of terminal 
 }
 
 test "a fourth step with Shift is a foul" {
-  var player = Player.new()
+  var player = Player.in_game()
   screen = player.press("{shift_left}{shift_up}{shift_right}{shift_left}")
   expect screen.contains("TOO MANY STEPS!") and screen.contains("19 to go")
 }
 
 test "the attacker lands with no key pressed, and a late shot doesn't dismiss that" {
-  var player = Player.new()
+  var player = Player.in_game()
   player.run(clean_run)
   expect player.press("", wait: 2200ms).contains("In the air!")
   expect player.press("", wait: 100ms).contains("LANDED WITH THE BALL!")
@@ -240,8 +161,8 @@ test "the attacker lands with no key pressed, and a late shot doesn't dismiss th
 }
 
 test "Enter doesn't start again during an attempt or its result" {
-  var player = Player.new()
-  _ = player.press(up.repeat(4), wait: 1s)
+  var player = Player.in_game()
+  _ = player.press(four_steps, wait: 1s)
   _ = player.press(each("", " ", " {up}", " {up} "))
   before = copy player.state
   _ = player.press("\r")
@@ -249,22 +170,22 @@ test "Enter doesn't start again during an attempt or its result" {
 }
 
 test "Enter doesn't skip the report while the last result is on show" {
-  var player = Player.new()
-  for _ in 0..20 { _ = player.press(" {up.repeat(4)}", wait: 1s) }
+  var player = Player.in_game()
+  for _ in 0..20 { _ = player.press(" {four_steps}", wait: 1s) }
   expect player.press("\r").contains("TOO MANY STEPS!")
   expect player.press(" ").contains("FULL TIME")
 }
 
 test "q quits in the middle of a jump" {
-  var player = Player.new()
+  var player = Player.in_game()
   player.run(clean_run)
   _ = player.press(each("q", "Q"))
   expect player.session.has_quit()
 }
 
 test "after twenty attempts the report shows the goals and the habits, until Enter leaves it" {
-  var player = Player.new()
-  _ = player.press(up.repeat(4), wait: 1s)
+  var player = Player.in_game()
+  _ = player.press(four_steps, wait: 1s)
   for _ in 0..19 {
     _ = player.press(" ")
     _ = player.press("{up} d{right} ", wait: 1s)
@@ -278,22 +199,6 @@ test "after twenty attempts the report shows the goals and the habits, until Ent
 
   expect player.press("\r").contains("Best 1")
   expect player.press(" ").contains("20 to go") and player.state.game == Game.new(:rookie)
-}
-
-// A player who's at the top of a report that's several rows too long for the window.
-fn Player.at_long_report() -> Player {
-  // Nearly every one of these is lost to a different habit. A v stands for ↓.
-  attempts = "< d<v |^ d> |> f>v |< < |^  |^ d>v |> d> |^ v |< <v |> > |< f>v |< <v |^ d>v |^ f> "
-    + "|> d>v |> <v |> d> |^ > |^ f>v |> f< "
-
-  var player = Player.new()
-  for keys in attempts.split('|') {
-    typed = keys.replace("<", left).replace("^", up).replace(">", right).replace("v", down)
-    _ = player.press(typed, wait: 1s)
-    _ = player.press(" ")
-  }
-
-  player
 }
 
 test "the longest reports can be read to the end in the smallest window" {
@@ -327,8 +232,8 @@ test "a burst of arrows stops at each end of the report, and comes straight back
 }
 
 test "the score marks each goal, each save and each other loss" {
-  var player = Player.new()
-  for keys in ["{up} d{right} ", "{up} d{right} ", "{up} {right}v ", up.repeat(4)] {
+  var player = Player.in_game()
+  for keys in ["{up} d{right} ", "{up} d{right} ", "{up} {right}v ", four_steps] {
     _ = player.press(keys, wait: 1s)
     _ = player.press(" ")
   }
@@ -337,7 +242,7 @@ test "the score marks each goal, each save and each other loss" {
 }
 
 test "the marker is in the middle of the track on the beat, and each press is graded" {
-  var player = Player.new()
+  var player = Player.in_game()
   expect player.press(up, wait: 500ms).contains("░▒▒▒▒█▒▒▒▒░")
   _ = player.press(up, wait: 200ms)
   _ = player.press(up, wait: 600ms)
@@ -345,20 +250,20 @@ test "the marker is in the middle of the track on the beat, and each press is gr
 }
 
 test "the air bar runs down" {
-  var player = Player.new()
+  var player = Player.in_game()
   player.run(clean_run)
   expect player.screen().count("━") == 50
   expect player.press("", wait: 1800ms).count("━") == 10
 }
 
 test "the notebook shows a run as it's seen, and its ending once the ball has arrived" {
-  var player = Player.new()
+  var player = Player.in_game()
   expect player.press("{left}{up}{right} f{down} ", wait: 300ms).contains("← ↑ →  →   ?")
   expect player.press("", wait: 300ms).contains("← ↑ →  →   low middle")
 }
 
 test "the notebook lists his last eight shots on target, oldest first" {
-  var player = Player.new()
+  var player = Player.in_game()
   _ = player.press("{left} {left} ", wait: 1s)
   expect player.screen().lines()[4].ends_with("←      -   high left")
   _ = player.press(" {right} f{right} ", wait: 1s)
@@ -370,10 +275,10 @@ test "the notebook lists his last eight shots on target, oldest first" {
 }
 
 test "a window that's too small takes no steps, and a large one has the game in its middle" {
-  var player = Player.new()
+  var player = Player.in_game()
   player.session.resize(each((79, 24), (80, 23)))
   expect player.screen().contains("at least 80 by 24")
-  _ = player.press(up.repeat(4))
+  _ = player.press(four_steps)
 
   player.session.resize((100, 30))
   screen = player.screen()
@@ -381,7 +286,7 @@ test "a window that's too small takes no steps, and a large one has the game in 
 }
 
 test "a jump comes down while the window is too small" {
-  var player = Player.new()
+  var player = Player.in_game()
   player.run(clean_run)
   player.session.resize(each((79, 24), (80, 23)))
   expect player.screen().contains("at least 80 by 24")
@@ -393,7 +298,7 @@ test "a jump comes down while the window is too small" {
 }
 
 test "a window that's briefly too small takes no shot, and doesn't move the landing" {
-  var player = Player.new()
+  var player = Player.in_game()
   player.run(clean_run)
   player.session.resize((79, 24))
   _ = player.screen()
@@ -406,33 +311,24 @@ test "a window that's briefly too small takes no shot, and doesn't move the land
   expect player.press("", wait: 100ms).contains("LANDED WITH THE BALL!")
 }
 
-const cat_open = Bests { rookie: 14 }
-const all_open = Bests { rookie: 14, cat: 14 }
-const four_steps = up.repeat(4)
-
-// The ticket's W, which scores 16 against the Rookie.
-fn winning_game() -> List<Text> {
-  List.filled_by(20, at => "{up} d{["v", "v", "c", "c", right][at % 5]} ")
-}
-
 // Each keeper's row, with a > before the one who's chosen.
 fn Player.ladder(edit self) -> List<Text> {
   screen = @screen()
-  [4, 8, 12].map(row => screen.lines()[row].words().list().join(" "))
+  [4, 8, 12].map(row => without_layout(screen.lines()[row]))
 }
 
 test "beating the Rookie opens the Cat, and the report says so just once" {
   var player = Player.at_ladder()
   expect player.ladder() == ["> The Rookie Not played", "The Cat Locked", "The Professor Locked"]
   _ = player.press("{down} ")
-  _ = player.play(winning_game())
+  _ = player.play(winning_game)
   expect player.screen().contains("You scored 16")
     and player.screen().contains("The Cat is now open.")
 
   _ = player.press("\r")
   expect player.ladder() == ["The Rookie Best 16", "> The Cat Not played", "The Professor Locked"]
   _ = player.press("{up} ")
-  _ = player.play(winning_game())
+  _ = player.play(winning_game)
   expect player.screen().contains("You scored 16") and not player.screen().contains("open")
 }
 
@@ -445,7 +341,7 @@ test "13 goals leave the Cat locked, 14 open him, and a worse game leaves the be
     (0, "The Rookie Best 14, > The Cat Not played"),
   ] {
     _ = player.press("{up} ")
-    _ = player.play(winning_game()[..shots] + List.filled(20 - shots, four_steps))
+    _ = player.play(winning_game[..shots] + List.filled(20 - shots, four_steps))
     expect player.screen().contains("is now open") == (shots == 18)
     _ = player.press("\r")
     expect player.ladder()[..2].join(", ") == rows
@@ -453,8 +349,8 @@ test "13 goals leave the Cat locked, 14 open him, and a worse game leaves the be
 }
 
 test "beating the Cat with clean runs opens the Professor" {
-  var player = Player.new(cat_open)
-  for keys in winning_game() {
+  var player = Player.in_game(cat_open)
+  for keys in winning_game {
     player.run(clean_run)
     _ = player.play([keys.trim_prefix("{up} ")])
   }
@@ -483,28 +379,6 @@ test "the arrows move among the open keepers without wrapping, and Space plays t
 
   _ = player.press(" ")
   expect player.state.game.keeper.rival == Rival.all[open[at]]
-}
-
-// A player with all three open, who has begun a game against this one.
-fn Player.against(opponent: Rival) -> Player {
-  var player = Player.at_ladder(all_open)
-  _ = player.press("{up.repeat(2 - Int(opponent))} ")
-  player
-}
-
-// What's under HE SEES NOW.
-fn Player.sight(edit self) -> Text {
-  screen = @screen()
-  panel = screen.lines()[13..20]
-    .map(line => line.pad_end(58).char_list()[58..].map(char => "{char}").join(""))
-  expect panel[0] == "HE SEES NOW"
-  panel[1..].filter(line => not line.is_blank()).join(", ")
-}
-
-// Takes fouls until full time, and returns the report's words without their layout.
-fn Player.give_up(edit self) -> Text {
-  _ = @play(List.filled(20 - @state.game.records.size, four_steps))
-  @screen().words().list().join(" ")
 }
 
 test "the Cat ignores a fake after a ragged run, and says so" {
@@ -611,8 +485,8 @@ test "what he saw stays on show after a foul too" {
 }
 
 test "the Rookie never shows a warning" {
-  var player = Player.new()
-  for keys in winning_game() {
+  var player = Player.in_game()
+  for keys in winning_game {
     _ = player.press(keys, wait: 1s)
     expect player.sight() == "↑      ←   ?"
     _ = player.press(" ")
@@ -701,7 +575,7 @@ test "↓ does nothing before a step, then stutters and then aims low, all with 
 test "he reads a run with a stutter as the run without it, and so does the report" {
   to_left = "{left}{right} {left} "
   to_right = "{up}{right} {right} "
-  var player = Player.new()
+  var player = Player.in_game()
   result = player.play([to_left, to_left, to_right, to_right, "{left}{down}{right} {left} "])[4]
   expect result.starts_with("SAVED!")
   expect result.ends_with("His read: after running ← →, you go high left (2 of 2).")
@@ -711,7 +585,7 @@ test "he reads a run with a stutter as the run without it, and so does the repor
 test "a fourth step is a foul when any of the four is a stutter, and the next attempt has its own" {
   var keys = List.filled(4, up)
   keys[each(1, 2, 3)] = down
-  var player = Player.new()
+  var player = Player.in_game()
   screen = player.press(keys.join(""), wait: 1s)
   expect screen.contains("TOO MANY STEPS!") and screen.contains("19 to go")
 
@@ -729,21 +603,14 @@ test "the first screen says what a stutter is for and what it costs, in the smal
     == ["Teach him a habit, and then break it.", "", "", "Space start   Q quit"]
 }
 
-const full_foot = "← ↑ → step   ↓ stutter   Space jump   Q quit"
-
-fn Player.foot(edit self) -> Text {
-  screen = @screen()
-  screen.lines()[23].trim()
-}
-
 test "the foot of the screen offers a step and the stutter until the third step" {
-  var player = Player.new()
+  var player = Player.in_game()
   _ = player.press(each("", "{up}", "{up}{up}", "{up}{down}"))
   expect player.foot() == full_foot
 }
 
 test "after the third step the foot offers only the jump, until the next attempt" {
-  var player = Player.new()
+  var player = Player.in_game()
   _ = player.press(each(up.repeat(3), "{up}{down}{up}", "{up}{up}{down}"))
   expect player.foot() == "Space jump   Q quit"
   expect player.press(up, wait: 1s).contains("TOO MANY STEPS!")
@@ -753,7 +620,7 @@ test "after the third step the foot offers only the jump, until the next attempt
 
 // ↓ does nothing before a step, so three arrows reach every run of up to three steps.
 test "on the ground, the foot offers each key that would step or jump, and none that's a foul" {
-  var player = Player.new()
+  var player = Player.in_game()
   for _ in 0..3 { _ = player.press(each(left, up, right, down)) }
 
   press = each(Press.all)
@@ -772,19 +639,8 @@ test "on the ground, the foot offers each key that would step or jump, and none 
   if player.state != before { expect is_offered == not is_foul }
 }
 
-fn key_for(press: Press) -> Str {
-  match press {
-    :left => left
-    :right => right
-    :up => up
-    :down => down
-    :space => " "
-    :d | :f | :c | :v => press.name
-  }
-}
-
 test "any keys at any pace leave a game that can be drawn" (presses: List<(Press, u8)>) {
-  var player = Player.new()
+  var player = Player.in_game()
   for (press, pause) in presses.first_items(40) {
     expect player.press(key_for(press), wait: 10ms * Int(pause)).contains("THE KEEPER REMEMBERS")
   }
@@ -818,7 +674,7 @@ test "an arrow with Shift is the plain arrow, and one with Ctrl or Alt does noth
   moment = each("", up.repeat(3), "{up} ", "{up} c")
   key = "\x1b[1;{mods}{arrow}"
 
-  var plain = Player.new(), whole = Player.new(), lagging = Player.new()
+  var plain = Player.in_game(), whole = Player.in_game(), lagging = Player.in_game()
   _ = plain.press(moment, wait: 500ms)
   if mods == 2 { _ = plain.press("\x1b[{arrow}") }
 
@@ -855,7 +711,7 @@ test "a key does the same however its bytes are held up, and so does the next" {
   cuts = each((1, 1), (1, 2), (2, 2))
   moment = moments[each(0..moments.size)]
 
-  var direct = Player.new(), lagging = Player.new()
+  var direct = Player.in_game(), lagging = Player.in_game()
   _ = direct.press(moment, wait: 200ms)
   _ = direct.press("{key}D")
 
@@ -871,7 +727,7 @@ test "on every screen, an arrow in any form looks just like the plain one, or li
     "intro" => Player.at_intro()
     "ladder" => Player.at_ladder(all_open)
     "report" => Player.at_long_report()
-    else => Player.new()
+    else => Player.in_game()
   }
 
   arrow = each("A", "B", "C", "D")
@@ -900,7 +756,7 @@ test "a slip of the finger onto Esc, [ or O doesn't change the next key" {
   slips: List<Text> = each(["\x1b"], ["["], ["O"], ["\x1b", "x", "["])
   key = each(left, " ", "d", "D", "C")
 
-  var careful = Player.new(), clumsy = Player.new()
+  var careful = Player.in_game(), clumsy = Player.in_game()
   _ = careful.press("{up} {key}")
   _ = clumsy.press("{up} ")
   for slip in slips { _ = clumsy.press(slip) }
@@ -977,7 +833,7 @@ fn Player.expect_to_agree(edit self, model: Referee) {
 test "the keys, the clock and the window's size do what a plain referee says" (
   actions: List<Action>,
 ) {
-  var player = Player.new(), model = Referee {}
+  var player = Player.in_game(), model = Referee {}
   for action in actions.first_items(40) {
     player.act(edit model, action)
     player.expect_to_agree(model)
@@ -986,7 +842,7 @@ test "the keys, the clock and the window's size do what a plain referee says" (
 
 // Generated lists are too short to reach full time.
 test "the referee agrees over whole games" {
-  var rng = random.new(each(1, 2, 3)), player = Player.new(), model = Referee {}
+  var rng = random.new(each(1, 2, 3)), player = Player.in_game(), model = Referee {}
   while model.phase is not :over {
     action: Action = match rng.below(8) {
       0 | 1 => :step(Arrow.all[rng.below(4)])
