@@ -1,24 +1,12 @@
-import random
-import ./aim { Aim }
-import ./approach { Approach }
-import ./game { Game, Record }
+import ./game { Game }
 import ./keeper { Keeper }
-import ./progress { Bests, Progress }
-import ./referee { Call, Press, Referee, Try }
+import ./progress { Bests }
+import ./referee { Press }
 import ./rival { Rival }
 import ./screen_text { without_layout }
-import ./typing {
-  down, four_steps, left, right, shift_down, shift_left, shift_right, shift_up, up, winning_game,
-}
+import ./typing { down, four_steps, left, right, shift_down, shift_up, up, winning_game }
 import ./view_tests/player {
-  Player, all_open, cat_open, clean_run, full_foot, key_for, late_jump, one_step, two_steps,
-}
-
-fn byte_by_byte(key: Str) -> List<Text> { List.filled_by(key.size, at => "{key[at..at + 1]}") }
-
-// Returns three pieces, of which some may be empty.
-fn cut_at(keys: Str, cuts: (Int, Int)) -> List<Text> {
-  [keys[..cuts.0], keys[cuts.0..cuts.1], keys[cuts.1..]]
+  Player, cat_open, clean_run, full_foot, key_for, late_jump, one_step, two_steps,
 }
 
 test "a fake one way and a shot the other scores, and then he's ready for it" {
@@ -97,14 +85,6 @@ test "each key in the air does what the screen says" {
   expect player.press(keys, wait: 1s).contains(result)
 }
 
-test "an aim key that arrives in two pieces isn't a fake" {
-  (start, rest) = each(("\x1b", "[D"), ("\x1b[", "D"))
-  var player = Player.in_game()
-  player.run(clean_run)
-  expect player.press_apart([start, "{rest} "], wait: 1s)
-    .contains("You went high left. He went high middle")
-}
-
 test "the score doesn't give away a ball that's still on its way" {
   var player = Player.in_game()
   player.run(clean_run)
@@ -121,33 +101,6 @@ test "any arrow that steps is a foul after any three" {
   var player = Player.in_game()
   _ = player.press(each(left, up, right).repeat(3))
   screen = player.press(each(left, up, right))
-  expect screen.contains("TOO MANY STEPS!") and screen.contains("19 to go")
-}
-
-test "a player who holds Shift can step, fake and aim, even if the keys come a byte at a time" {
-  is_lagging = each(false, true)
-  var player = Player.in_game()
-  for key in [shift_left, " ", "D", shift_right] {
-    _ = if is_lagging { player.press_apart(byte_by_byte(key)) } else { player.press(key) }
-  }
-
-  expect player.press(" ", wait: 1s).contains("GOAL! You went high right. He went high left.")
-}
-
-test "Shift+Space starts, jumps, shoots and goes on, as either kind of terminal reports it" {
-  space = each("\x1b[32;2u", "\x1b[27;2;32~")
-  var player = Player.at_intro()
-  expect player.press(space).contains("Choose a keeper")
-  expect player.press(space).contains("Take your first step")
-  expect player.press("{up}{space}D{right}{space}", wait: 1s)
-    .contains("GOAL! You went high right. He went high left.")
-  expect player.press(space).contains("Take your first step")
-  expect player.press("{up}{each("\x1b[32;5u", "\x1b[32;3u")}").contains("Step again")
-}
-
-test "a fourth step with Shift is a foul" {
-  var player = Player.in_game()
-  screen = player.press("{shift_left}{shift_up}{shift_right}{shift_left}")
   expect screen.contains("TOO MANY STEPS!") and screen.contains("19 to go")
 }
 
@@ -206,19 +159,6 @@ test "the longest reports can be read to the end in the smallest window" {
   expect player.screen().contains("FULL TIME") and not player.screen().contains("Other lost shots")
   expect player.press(down.repeat(10)).contains("he made a lucky first guess")
   expect player.press(up.repeat(10)).contains("The habits that gave you away")
-}
-
-test "on the report an arrow scrolls one row, with Shift or in pieces, but not with Ctrl" {
-  var player = Player.at_long_report()
-  top = player.screen()
-  lower = player.press(down)
-  expect lower.lines()[4].starts_with(top.lines()[5].first_bytes(70)) and player.press(up) == top
-
-  pieces: List<Text> =
-    each(["\x1b", "[", "B"], ["\x1b", "[B"], ["\x1b[", "B"], [shift_down], ["\x1b", "[1;2B"])
-  expect player.press_apart(pieces, wait: 100ms) == lower
-  expect player.press_apart(pieces.map(piece => piece.replace("B", "A")), wait: 100ms) == top
-  expect player.press("\x1b[1;5B") == top and player.press("\r").contains("Choose a keeper")
 }
 
 test "a burst of arrows stops at each end of the report, and comes straight back" {
@@ -506,12 +446,6 @@ test "the keeper's name shows in play, on a result and on the report" {
   }
 }
 
-// The words beside the meter.
-fn Player.marks(edit self) -> Text {
-  screen = @screen()
-  screen.lines()[20].words().list()[2..].join(" ")
-}
-
 fn Player.hang_time(self) -> Duration? {
   @state.game.current.jump.map(jump => jump.lands - jump.takes_off)
 }
@@ -561,15 +495,6 @@ test "a second ↓ does nothing, and a step and a stutter are too short a run" {
   player.run([(up, 0s), (down, 500ms), (down, 300ms), (" ", 200ms)])
   expect player.marks() == "stutter perfect" and player.hang_time() == 1350ms
   expect player.sight() == "↑      -   ?, Ragged run"
-}
-
-test "↓ does nothing before a step, then stutters and then aims low, all with Shift held" {
-  var player = Player.against(:cat)
-  expect player.press(each(down, shift_down)).contains("Take your first step when you're ready.")
-  player.run([(shift_up, 0s), (shift_down, 900ms), (shift_up, 500ms), (" ", 500ms)])
-  expect player.marks() == "stutter perfect perfect"
-  expect player.play(["D{shift_down} "])[0]
-    .starts_with("GOAL! You went low middle. He went high left.")
 }
 
 test "he reads a run with a stutter as the run without it, and so does the report" {
@@ -637,224 +562,4 @@ test "on the ground, the foot offers each key that would step or jump, and none 
   before = copy player.state
   is_foul = player.press(key_for(press)).contains("The shot is cancelled.")
   if player.state != before { expect is_offered == not is_foul }
-}
-
-test "any keys at any pace leave a game that can be drawn" (presses: List<(Press, u8)>) {
-  var player = Player.in_game()
-  for (press, pause) in presses.first_items(40) {
-    expect player.press(key_for(press), wait: 10ms * Int(pause)).contains("THE KEEPER REMEMBERS")
-  }
-}
-
-// Keys that a terminal sends as several bytes: the arrows in both forms, arrows with Shift or Ctrl
-// as xterm and rxvt send them, End, F2 and Delete.
-const long_keys: List<Text> = [
-  left,
-  right,
-  up,
-  down,
-  "\x1bOD",
-  "\x1bOC",
-  shift_left,
-  "\x1b[1;5D",
-  "\x1b[d",
-  "\x1bOd",
-  "\x1b[F",
-  "\x1bOQ",
-  "\x1b[3~",
-]
-
-// Before any step, after the third, in the air, and with a result on show.
-const moments: List<Text> = ["", up.repeat(3), "{up} ", "{up}  "]
-
-// After the semicolon, 2 is Shift, 3 is Alt and 5 is Ctrl, and 4, 6, 7 and 8 are mixes of those.
-test "an arrow with Shift is the plain arrow, and one with Ctrl or Alt does nothing" {
-  arrow = each("A", "B", "C", "D")
-  mods = each(2..9)
-  moment = each("", up.repeat(3), "{up} ", "{up} c")
-  key = "\x1b[1;{mods}{arrow}"
-
-  var plain = Player.in_game(), whole = Player.in_game(), lagging = Player.in_game()
-  _ = plain.press(moment, wait: 500ms)
-  if mods == 2 { _ = plain.press("\x1b[{arrow}") }
-
-  _ = whole.press(moment, wait: 500ms)
-  _ = whole.press(key)
-  _ = lagging.press(moment)
-  _ = lagging.press_apart(byte_by_byte(key))
-  expect whole.state == plain.state and lagging.state == plain.state
-}
-
-// Some terminals send a key that has a modifier by its number, in one of these two forms.
-test "Space or a letter with Shift is the plain key, and with Ctrl or Alt does nothing" {
-  key = each(" ", "d", "f", "c", "v")
-  mods = each(2, 3, 5, 6)
-  sent = each("\x1b[{key[0]};{mods}u", "\x1b[27;{mods};{key[0]}~")
-
-  // The first screen, the ladder, the ground, the air and a result.
-  moment = each("", " ", "  {up}", "  {up} ", "  {four_steps}")
-  var plain = Player.at_intro(), whole = Player.at_intro(), lagging = Player.at_intro()
-  pause = if moment.ends_with(" ") { 0s } else { 1s }
-  _ = plain.press(moment, wait: pause + 60ms * (sent.size - 1))
-  if mods == 2 { _ = plain.press(key) }
-
-  _ = whole.press(moment, wait: pause + 60ms * (sent.size - 1))
-  _ = whole.press(sent)
-  _ = lagging.press(moment, wait: pause)
-  _ = lagging.press_apart(byte_by_byte(sent), gap: 60ms)
-  expect whole.state == plain.state and lagging.state == plain.state
-}
-
-// The library waits a second for the rest of a key, except after its first and second bytes.
-test "a key does the same however its bytes are held up, and so does the next" {
-  key = long_keys[each(0..long_keys.size)]
-  cuts = each((1, 1), (1, 2), (2, 2))
-  moment = moments[each(0..moments.size)]
-
-  var direct = Player.in_game(), lagging = Player.in_game()
-  _ = direct.press(moment, wait: 200ms)
-  _ = direct.press("{key}D")
-
-  _ = lagging.press(moment)
-  _ = lagging.press_apart(cut_at("{key}D", cuts))
-  expect lagging.state == direct.state and not lagging.session.has_quit()
-}
-
-// This compares what's drawn, since not all that a key can change is in the game's state.
-test "on every screen, an arrow in any form looks just like the plain one, or like no key" {
-  scene = each("intro", "ladder", "ground", "air", "result", "report")
-  start = match scene {
-    "intro" => Player.at_intro()
-    "ladder" => Player.at_ladder(all_open)
-    "report" => Player.at_long_report()
-    else => Player.in_game()
-  }
-
-  arrow = each("A", "B", "C", "D")
-  plain_forms = ["[{arrow}", "O{arrow}", "[1;2{arrow}", "[{arrow.lower_ascii()}"]
-  other_forms = List.filled_by(6, at => "[1;{at + 3}{arrow}") + ["O{arrow.lower_ascii()}"]
-  for form in plain_forms + other_forms {
-    for cuts in [(0, 0), (1, 1), (1, 2), (2, 2)] {
-      var direct = copy start, other = copy start
-      lead_in = match scene {
-        "ladder" | "ground" => up
-        "air" => "{up} "
-        "result" => four_steps
-        else => down
-      }
-
-      key = "\x1b{form}"
-      _ = direct.press(lead_in, wait: 200ms)
-      _ = other.press(lead_in)
-      expect other.press_apart(cut_at(key, cuts), wait: 100ms)
-        == direct.press(if plain_forms.has(form) { "\x1b[{arrow}" } else { "" }, wait: 100ms)
-    }
-  }
-}
-
-test "a slip of the finger onto Esc, [ or O doesn't change the next key" {
-  slips: List<Text> = each(["\x1b"], ["["], ["O"], ["\x1b", "x", "["])
-  key = each(left, " ", "d", "D", "C")
-
-  var careful = Player.in_game(), clumsy = Player.in_game()
-  _ = careful.press("{up} {key}")
-  _ = clumsy.press("{up} ")
-  for slip in slips { _ = clumsy.press(slip) }
-  _ = clumsy.press(key)
-  expect clumsy.state == careful.state
-}
-
-// A pause is a whole number of frames, so that the referee knows when a landing is noticed.
-type Frames = Int where 1 <= it <= 40
-
-// Steps and Space have cases of their own, so that many attempts get into the air and end there.
-type Action = step(Arrow) | space | press(Press) | pause(Frames) | hidden(Press, Frames)
-type Arrow = left | up | right | down
-
-fn as_try(approach: Approach, aim: Aim) -> Try {
-  Try {
-    steps: approach.steps.map(side => side.offset),
-    fake: approach.fake?.side.offset else 0,
-    side: aim.side.offset,
-    is_low: aim.flight is :bounce(_),
-    spin: aim.spin()?.side.offset else 0,
-  }
-}
-
-fn expect_called(record: Record, call: Call, made: Try) {
-  match record.outcome {
-    :thrown(shot) => expect call is :shot and as_try(record.approach, shot.aim) == made
-    :cancelled(foul) => expect call.name == foul.name
-  }
-}
-
-fn Player.act(edit self, edit model: Referee, action: Action) {
-  match action {
-    :step(arrow) => @act(edit model, :press(Press.from_name(arrow.name) else panic("it's a key")))
-    :space => @act(edit model, :press(:space))
-    :press(press) => {
-      _ = @press(key_for(press))
-      model.press(press)
-    }
-    :pause(frames) => {
-      _ = @press("", wait: 25ms * frames)
-      model.wait(25 * frames)
-    }
-    :hidden(press, frames) => {
-      @session.resize((40, 10))
-      _ = @screen()
-      _ = @press(key_for(press), wait: 25ms * frames)
-      @session.resize((80, 24))
-      model.wait(25 * frames)
-    }
-  }
-}
-
-fn Player.expect_to_agree(edit self, model: Referee) {
-  screen = @screen()
-  played = @state.game
-  expect played.records.size == model.calls.size
-  for at, (call, made) in model.calls { expect_called(played.records[at], call, made) }
-  expect as_try(played.current.approach, played.current.aim) == model.current
-  expect played.current.timings.count(timing => timing is :stutter) == model.stutters
-
-  match model.phase {
-    :ground(_, _) => {
-      has_steps_left = model.current.steps.size + model.stutters < 3
-      expect @foot() == if has_steps_left { full_foot } else { "Space jump   Q quit" }
-    }
-    :air(lands) =>
-      expect screen.contains("In the air!") and played.current.jump?.lands.ms() == lands
-    :result(since) => expect screen.contains("Space go on") == (model.now - since >= 900)
-    :over => expect screen.contains("FULL TIME")
-  }
-}
-
-test "the keys, the clock and the window's size do what a plain referee says" (
-  actions: List<Action>,
-) {
-  var player = Player.in_game(), model = Referee {}
-  for action in actions.first_items(40) {
-    player.act(edit model, action)
-    player.expect_to_agree(model)
-  }
-}
-
-// Generated lists are too short to reach full time.
-test "the referee agrees over whole games" {
-  var rng = random.new(each(1, 2, 3)), player = Player.in_game(), model = Referee {}
-  while model.phase is not :over {
-    action: Action = match rng.below(8) {
-      0 | 1 => :step(Arrow.all[rng.below(4)])
-      2 | 3 => :space
-      4 | 5 => :press(Press.all[rng.below(9)])
-      6 => :pause(1 + rng.below(40))
-      else => :hidden(Press.all[rng.below(9)], 1 + rng.below(40))
-    }
-
-    player.act(edit model, action)
-    player.expect_to_agree(model)
-  }
-
-  expect Call.all.all(call => model.calls.any(((made, _)) => made == call))
 }

@@ -134,6 +134,12 @@ pub fn Player.sight(edit self) -> Text {
   panel[1..].filter(line => not line.is_blank()).join(", ")
 }
 
+// The words beside the meter.
+pub fn Player.marks(edit self) -> Text {
+  screen = @screen()
+  screen.lines()[20].words().list()[2..].join(" ")
+}
+
 pub const full_foot = "← ↑ → step   ↓ stutter   Space jump   Q quit"
 
 pub fn Player.foot(edit self) -> Text {
