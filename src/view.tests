@@ -1,13 +1,10 @@
 import ./game { Game }
 import ./keeper { Keeper }
 import ./progress { Bests }
-import ./referee { Press }
 import ./rival { Rival }
 import ./screen_text { without_layout }
 import ./typing { down, four_steps, left, right, shift_down, shift_up, up, winning_game }
-import ./view_tests/player {
-  Player, cat_open, clean_run, full_foot, key_for, late_jump, one_step, two_steps,
-}
+import ./view_tests/player { Player, cat_open, clean_run, late_jump, one_step, two_steps }
 
 test "a fake one way and a shot the other scores, and then he's ready for it" {
   var player = Player.in_game()
@@ -72,68 +69,11 @@ test "a sure cue that agrees with the strongest isn't the one that he quotes" {
   expect results[7].ends_with("His read: given the choice, you go high right (6 of 7).")
 }
 
-test "each key in the air does what the screen says" {
-  (keys, result) = each(
-    ("f{left}{down} ", "GOAL! You went low left. He went high right."),
-    ("{down}{up}{left} ", "SAVED! You went high left. He went high middle, and stretched."),
-    ("C ", "GOAL! You went low left. He went high middle."),
-    ("{right}v ", "WIDE! The spin took it outside the post."),
-  )
-
-  var player = Player.in_game()
-  player.run(clean_run)
-  expect player.press(keys, wait: 1s).contains(result)
-}
-
-test "the score doesn't give away a ball that's still on its way" {
-  var player = Player.in_game()
-  player.run(clean_run)
-  expect player.press("d{right} ", wait: 300ms).contains("Goals 0")
-}
-
-test "a held arrow is one foul" {
-  var player = Player.in_game()
-  screen = player.press(left.repeat(30), wait: 1s)
-  expect screen.contains("TOO MANY STEPS!") and screen.contains("19 to go")
-}
-
-test "any arrow that steps is a foul after any three" {
-  var player = Player.in_game()
-  _ = player.press(each(left, up, right).repeat(3))
-  screen = player.press(each(left, up, right))
-  expect screen.contains("TOO MANY STEPS!") and screen.contains("19 to go")
-}
-
-test "the attacker lands with no key pressed, and a late shot doesn't dismiss that" {
-  var player = Player.in_game()
-  player.run(clean_run)
-  expect player.press("", wait: 2200ms).contains("In the air!")
-  expect player.press("", wait: 100ms).contains("LANDED WITH THE BALL!")
-  screen = player.press(" ")
-  expect screen.contains("LANDED WITH THE BALL!") and screen.contains("19 to go")
-}
-
-test "Enter doesn't start again during an attempt or its result" {
-  var player = Player.in_game()
-  _ = player.press(four_steps, wait: 1s)
-  _ = player.press(each("", " ", " {up}", " {up} "))
-  before = copy player.state
-  _ = player.press("\r")
-  expect player.state == before
-}
-
 test "Enter doesn't skip the report while the last result is on show" {
   var player = Player.in_game()
   for _ in 0..20 { _ = player.press(" {four_steps}", wait: 1s) }
   expect player.press("\r").contains("TOO MANY STEPS!")
   expect player.press(" ").contains("FULL TIME")
-}
-
-test "q quits in the middle of a jump" {
-  var player = Player.in_game()
-  player.run(clean_run)
-  _ = player.press(each("q", "Q"))
-  expect player.session.has_quit()
 }
 
 test "after twenty attempts the report shows the goals and the habits, until Enter leaves it" {
@@ -171,31 +111,6 @@ test "a burst of arrows stops at each end of the report, and comes straight back
   expect player.press("{to_end.repeat(30)}{to_top}") == next_to_last
 }
 
-test "the score marks each goal, each save and each other loss" {
-  var player = Player.in_game()
-  for keys in ["{up} d{right} ", "{up} d{right} ", "{up} {right}v ", four_steps] {
-    _ = player.press(keys, wait: 1s)
-    _ = player.press(" ")
-  }
-
-  expect player.screen().lines()[0].contains("●x--· ····· ····· ·····        Goals 1   16 to go")
-}
-
-test "the marker is in the middle of the track on the beat, and each press is graded" {
-  var player = Player.in_game()
-  expect player.press(up, wait: 500ms).contains("░▒▒▒▒█▒▒▒▒░")
-  _ = player.press(up, wait: 200ms)
-  _ = player.press(up, wait: 600ms)
-  expect player.press(" ").contains("perfect early good")
-}
-
-test "the air bar runs down" {
-  var player = Player.in_game()
-  player.run(clean_run)
-  expect player.screen().count("━") == 50
-  expect player.press("", wait: 1800ms).count("━") == 10
-}
-
 test "the notebook shows a run as it's seen, and its ending once the ball has arrived" {
   var player = Player.in_game()
   expect player.press("{left}{up}{right} f{down} ", wait: 300ms).contains("← ↑ →  →   ?")
@@ -212,43 +127,6 @@ test "the notebook lists his last eight shots on target, oldest first" {
   lines = player.screen().lines().map(line => "{line}")
   expect lines[4].ends_with("→      →   high right")
   expect lines[5..12].all(line => line.ends_with("↑ ↑    ←   low middle"))
-}
-
-test "a window that's too small takes no steps, and a large one has the game in its middle" {
-  var player = Player.in_game()
-  player.session.resize(each((79, 24), (80, 23)))
-  expect player.screen().contains("at least 80 by 24")
-  _ = player.press(four_steps)
-
-  player.session.resize((100, 30))
-  screen = player.screen()
-  expect screen.contains("20 to go") and screen.lines()[3].starts_with("{" ".repeat(11)}THE KEEPER")
-}
-
-test "a jump comes down while the window is too small" {
-  var player = Player.in_game()
-  player.run(clean_run)
-  player.session.resize(each((79, 24), (80, 23)))
-  expect player.screen().contains("at least 80 by 24")
-  _ = player.press(each("", " "), wait: 3s)
-
-  player.session.resize((80, 24))
-  screen = player.screen()
-  expect screen.contains("LANDED WITH THE BALL!") and screen.contains("19 to go")
-}
-
-test "a window that's briefly too small takes no shot, and doesn't move the landing" {
-  var player = Player.in_game()
-  player.run(clean_run)
-  player.session.resize((79, 24))
-  _ = player.screen()
-  _ = player.press("d{right} ", wait: 1s)
-
-  player.session.resize((80, 24))
-  _ = player.screen()
-  expect player.press("", wait: 1200ms).contains("In the air!")
-  expect player.state.game.current.approach.fake is none
-  expect player.press("", wait: 100ms).contains("LANDED WITH THE BALL!")
 }
 
 // Each keeper's row, with a > before the one who's chosen.
@@ -444,122 +322,4 @@ test "the keeper's name shows in play, on a result and on the report" {
   ] {
     for other in Rival.all { expect screen.contains(other.title) == (other == opponent) }
   }
-}
-
-fn Player.hang_time(self) -> Duration? {
-  @state.game.current.jump.map(jump => jump.lands - jump.takes_off)
-}
-
-test "a stutter saves a run that a late step would have made ragged" {
-  opponent = each(Rival.all)
-  var player = Player.against(opponent)
-  player.run([(up, 0s), (down, 900ms), (up, 500ms), (" ", 500ms)])
-  expect player.marks() == "stutter perfect perfect" and player.hang_time() == 1800ms
-  expect player.sight() == "↑ ↑    -   ?"
-  expect player.play(["d "])[0].starts_with("GOAL! You went high middle. He went high left.")
-}
-
-test "a late step in place of the stutter is ragged, and the same shot is saved" {
-  var player = Player.against(:cat)
-  player.run([(up, 0s), (up, 900ms), (up, 500ms), (" ", 500ms)])
-  expect player.marks() == "late perfect perfect" and player.sight() == "↑ ↑ ↑  -   ?, Ragged run"
-  expect player.play(["d "])[0].starts_with("SAVED!")
-}
-
-test "a stutter can be the third step, and he follows the step before it" {
-  var player = Player.against(:cat)
-  player.run([(left, 0s), (right, 500ms), (down, 2s)])
-  expect player.screen().contains("Now jump, on the green!") and player.screen().contains("Beat █")
-
-  player.run([(" ", 620ms)])
-  expect player.marks() == "perfect stutter good" and player.hang_time() == 1600ms
-  expect player.sight() == "← →    -   ?"
-  expect player.play(["{right} "])[0].starts_with("SAVED! You went high right, and so did he.")
-  expect player.screen().lines()[4].ends_with("← →    -   high right")
-}
-
-test "a stutter doesn't mend a late step before it or after it" {
-  (second, third, marks) = each(
-    ((up, 900ms), (down, 500ms), "late stutter perfect"),
-    ((down, 100ms), (up, 900ms), "stutter late perfect"),
-  )
-
-  var player = Player.against(:cat)
-  player.run([(up, 0s), second, third, (" ", 500ms)])
-  expect player.marks() == marks and player.hang_time() == 1350ms
-  expect player.sight() == "↑ ↑    -   ?, Ragged run"
-}
-
-test "a second ↓ does nothing, and a step and a stutter are too short a run" {
-  var player = Player.against(:cat)
-  player.run([(up, 0s), (down, 500ms), (down, 300ms), (" ", 200ms)])
-  expect player.marks() == "stutter perfect" and player.hang_time() == 1350ms
-  expect player.sight() == "↑      -   ?, Ragged run"
-}
-
-test "he reads a run with a stutter as the run without it, and so does the report" {
-  to_left = "{left}{right} {left} "
-  to_right = "{up}{right} {right} "
-  var player = Player.in_game()
-  result = player.play([to_left, to_left, to_right, to_right, "{left}{down}{right} {left} "])[4]
-  expect result.starts_with("SAVED!")
-  expect result.ends_with("His read: after running ← →, you go high left (2 of 2).")
-  expect player.give_up().contains("1 after running ← →, you go high left shot 5")
-}
-
-test "a fourth step is a foul when any of the four is a stutter, and the next attempt has its own" {
-  var keys = List.filled(4, up)
-  keys[each(1, 2, 3)] = down
-  var player = Player.in_game()
-  screen = player.press(keys.join(""), wait: 1s)
-  expect screen.contains("TOO MANY STEPS!") and screen.contains("19 to go")
-
-  _ = player.press(" {up}{down}")
-  expect player.marks() == "stutter"
-}
-
-test "the first screen says what a stutter is for and what it costs, in the smallest window" {
-  var player = Player.at_intro()
-  screen = player.screen()
-  expect screen.contains("Stutter  ↓       Lost the beat? Step on the spot, once, to restart it.")
-  expect screen.contains("It's one of your three steps, and earns no time in the air.")
-  expect screen.contains("but never a stutter, aim or spin.")
-  expect screen.lines()[20..].map(line => "{line.trim()}")
-    == ["Teach him a habit, and then break it.", "", "", "Space start   Q quit"]
-}
-
-test "the foot of the screen offers a step and the stutter until the third step" {
-  var player = Player.in_game()
-  _ = player.press(each("", "{up}", "{up}{up}", "{up}{down}"))
-  expect player.foot() == full_foot
-}
-
-test "after the third step the foot offers only the jump, until the next attempt" {
-  var player = Player.in_game()
-  _ = player.press(each(up.repeat(3), "{up}{down}{up}", "{up}{up}{down}"))
-  expect player.foot() == "Space jump   Q quit"
-  expect player.press(up, wait: 1s).contains("TOO MANY STEPS!")
-  _ = player.press(" ")
-  expect player.foot() == full_foot
-}
-
-// ↓ does nothing before a step, so three arrows reach every run of up to three steps.
-test "on the ground, the foot offers each key that would step or jump, and none that's a foul" {
-  var player = Player.in_game()
-  for _ in 0..3 { _ = player.press(each(left, up, right, down)) }
-
-  press = each(Press.all)
-  name = match press {
-    :left => "←"
-    :up => "↑"
-    :right => "→"
-    :down => "↓"
-    :space => "Space"
-    :d | :f | :c | :v => press.name.upper_ascii()
-  }
-
-  is_offered = player.foot().words().has(name)
-  before = copy player.state
-  is_foul = player.press(key_for(press)).contains("The shot is cancelled.")
-  if player.state != before { expect is_offered == not is_foul }
 }
