@@ -4,13 +4,6 @@ import ../typing {
 }
 import ./player { Player, all_open, clean_run }
 
-fn byte_by_byte(key: Str) -> List<Text> { List.filled_by(key.size, at => "{key[at..at + 1]}") }
-
-// Returns three pieces, of which some may be empty.
-fn cut_at(keys: Str, cuts: (Int, Int)) -> List<Text> {
-  [keys[..cuts.0], keys[cuts.0..cuts.1], keys[cuts.1..]]
-}
-
 // Keys that a terminal sends as several bytes: the arrows in both forms, arrows with Shift or Ctrl
 // as xterm and rxvt send them, End, F2 and Delete.
 const long_keys: List<Text> = [
@@ -29,8 +22,25 @@ const long_keys: List<Text> = [
   "\x1b[3~",
 ]
 
-// Before any step, after the third, in the air, and with a result on show.
-const moments: List<Text> = ["", up.repeat(3), "{up} ", "{up}  "]
+fn byte_by_byte(key: Str) -> List<Text> { List.filled_by(key.size, at => "{key[at..at + 1]}") }
+
+// Returns three pieces, of which some may be empty.
+fn cut_at(keys: Str, cuts: (Int, Int)) -> List<Text> {
+  [keys[..cuts.0], keys[cuts.0..cuts.1], keys[cuts.1..]]
+}
+
+// Expects the pieces to leave the game as the keys `same_as` do, whether they come at once or `gap`
+// apart. The last byte arrives at the same moment each way.
+fn expect_same_move(start: Player, pieces: [Text], gap: Duration, same_as: Str) {
+  var plain = copy start, whole = copy start, lagging = copy start
+  _ = plain.press("", wait: gap * (pieces.size - 1))
+  _ = plain.press(same_as)
+  _ = whole.press("", wait: gap * (pieces.size - 1))
+  _ = whole.press(pieces.join(""))
+  _ = lagging.press_apart(pieces, gap)
+  expect whole.state == plain.state and lagging.state == plain.state
+  expect not lagging.session.has_quit()
+}
 
 test "a player who holds Shift can step, fake and aim, even if the keys come a byte at a time" {
   is_lagging = each(false, true)
@@ -72,18 +82,10 @@ test "↓ does nothing before a step, then stutters and then aims low, all with 
 test "an arrow with Shift is the plain arrow, and one with Ctrl or Alt does nothing" {
   arrow = each("A", "B", "C", "D")
   mods = each(2..9)
-  moment = each("", up.repeat(3), "{up} ", "{up} c")
-  key = "\x1b[1;{mods}{arrow}"
-
-  var plain = Player.in_game(), whole = Player.in_game(), lagging = Player.in_game()
-  _ = plain.press(moment, wait: 500ms)
-  if mods == 2 { _ = plain.press("\x1b[{arrow}") }
-
-  _ = whole.press(moment, wait: 500ms)
-  _ = whole.press(key)
-  _ = lagging.press(moment)
-  _ = lagging.press_apart(byte_by_byte(key))
-  expect whole.state == plain.state and lagging.state == plain.state
+  var player = Player.in_game()
+  _ = player.press(each("", up.repeat(3), "{up} ", "{up} c"))
+  same_as = if mods == 2 { "\x1b[{arrow}" } else { "" }
+  expect_same_move(player, byte_by_byte("\x1b[1;{mods}{arrow}"), 100ms, same_as)
 }
 
 // Some terminals send a key that has a modifier by its number, in one of these two forms.
@@ -94,16 +96,9 @@ test "Space or a letter with Shift is the plain key, and with Ctrl or Alt does n
 
   // The first screen, the ladder, the ground, the air and a result.
   moment = each("", " ", "  {up}", "  {up} ", "  {four_steps}")
-  var plain = Player.at_intro(), whole = Player.at_intro(), lagging = Player.at_intro()
-  pause = if moment.ends_with(" ") { 0s } else { 1s }
-  _ = plain.press(moment, wait: pause + 60ms * (sent.size - 1))
-  if mods == 2 { _ = plain.press(key) }
-
-  _ = whole.press(moment, wait: pause + 60ms * (sent.size - 1))
-  _ = whole.press(sent)
-  _ = lagging.press(moment, wait: pause)
-  _ = lagging.press_apart(byte_by_byte(sent), gap: 60ms)
-  expect whole.state == plain.state and lagging.state == plain.state
+  var player = Player.at_intro()
+  _ = player.press(moment, wait: if moment.ends_with(" ") { 0s } else { 1s })
+  expect_same_move(player, byte_by_byte(sent), 60ms, same_as: if mods == 2 { key } else { "" })
 }
 
 test "an aim key that arrives in two pieces isn't a fake" {
@@ -118,15 +113,11 @@ test "an aim key that arrives in two pieces isn't a fake" {
 test "a key does the same however its bytes are held up, and so does the next" {
   key = long_keys[each(0..long_keys.size)]
   cuts = each((1, 1), (1, 2), (2, 2))
-  moment = moments[each(0..moments.size)]
 
-  var direct = Player.in_game(), lagging = Player.in_game()
-  _ = direct.press(moment, wait: 200ms)
-  _ = direct.press("{key}D")
-
-  _ = lagging.press(moment)
-  _ = lagging.press_apart(cut_at("{key}D", cuts))
-  expect lagging.state == direct.state and not lagging.session.has_quit()
+  // Before any step, after the third, in the air, and with a result on show.
+  var player = Player.in_game()
+  _ = player.press(each("", up.repeat(3), "{up} ", "{up}  "))
+  expect_same_move(player, cut_at("{key}D", cuts), 100ms, same_as: "{key}D")
 }
 
 test "a slip of the finger onto Esc, [ or O doesn't change the next key" {
