@@ -1,28 +1,68 @@
 import ./players { Plan, game_after }
+import ./screen_text { columns, without_layout }
+import ./typing { down }
 
-fn screen(edit session: ui.Session, played: Game) -> Text {
+const star_line = "* He had your side, and stretched to the other height."
+const high_right = Plan { fake: :left, adjustments: [:shift(:right)] }
+const low_right = Plan { fake: :left, adjustments: [:shift(:right), :lower] }
+
+// A cause as the report lists it.
+type Row { count: Int, cause: Text, shots: List<ListedShot> = [] }
+type ListedShot { number: Int, has_star: Bool }
+
+// Unless it's given fewer rows, the window is tall enough for any report.
+fn screen(played: Game, height: Int = 40) -> Text {
+  var session = ui.Session.new((80, height))
   session.render((edit provider) => with ui.View = edit provider { show(played) }).text()
 }
 
+fn report_words(plans: [Plan]) -> Text { without_layout(screen(game_after(plans))) }
+
+// A row is a count, a cause from column 5, and the shots from column 56, which may wrap.
+fn rows_of(text: Str) -> List<Row> {
+  var rows = List<Row>()
+  for line in text.lines()[3..39] {
+    if columns(line, 0, 4).trim().to_int() is some(count) {
+      rows.push(Row { count, cause: columns(line, 5, 55) })
+    }
+
+    for word in columns(line, 56, 80).replace(",", " ").words() {
+      number = word.trim_suffix("*").to_int() else continue
+      rows[rows.size - 1].shots.push(ListedShot { number, has_star: word.ends_with("*") })
+    }
+  }
+
+  rows
+}
+
+// The view takes each ↓ before the scrolling widget can, and calls `scroll_by`. So this does too.
 test "a report that doesn't fit scrolls to its end" {
   played = game_after(List.filled(19, Plan {}) + [Plan { finish: :land }])
   var session = ui.Session.new((80, 9))
-  expect not screen(edit session, played).contains("you landed")
-  session.send_keys("\x1b[B".repeat(10))
-  expect screen(edit session, played).contains("you landed")
+  for (presses, is_at_end) in [(0, false), (10, true)] {
+    session.send_keys(down.repeat(presses))
+    frame = session.render((edit provider) => with ui.View = edit provider {
+      ui.intercept_keys(_ => {
+        scroll_by(1)
+        true
+      })
+
+      show(played)
+    })
+
+    expect frame.text().contains("you landed") == is_at_end
+  }
 }
 
 test "a game of fouls blames no habit, and lists every shot" {
-  var session = ui.Session.new((80, 24))
-  text = screen(edit session, game_after(List.filled(20, Plan { finish: :fourth_step })))
+  text = screen(game_after(List.filled(20, Plan { finish: :fourth_step })), height: 24)
   expect text.contains("You scored 0 of 20.") and text.contains("No habit gave a shot away.")
   expect text.contains("20 you took a fourth step") and text.contains("19, 20")
 }
 
 test "only habits are listed as habits" (plans: [Plan; 20], rival: Rival) {
   played = game_after(plans, rival)
-  var session = ui.Session.new((80, 40))
-  (above, below) = screen(edit session, played).cut_text("Other lost shots")
+  (above, below) = screen(played).cut_text("Other lost shots")
   for loss in report.losses(played.records) {
     section = if loss.cause is :habit(_) { above } else { below else "" }
     expect section.contains(words.cause(loss.cause))
@@ -34,45 +74,19 @@ test "the screen has each lost shot once, beside its cause and their number" (
   rival: Rival,
 ) {
   played = game_after(plans, rival)
-  var session = ui.Session.new((80, 40))
-  text = screen(edit session, played)
-
-  // A row is a count, a cause from column 5, and the shots from column 56, which may wrap.
-  var rows = List<(Int, Text, List<Int>)>()
-  for line in text.lines()[3..39] {
-    chars = line.char_list()
-    if line.first_bytes(4).trim().to_int() is some(count) {
-      rows.push((count, text_of(chars[5..55]).trim(), []))
-    }
-
-    if chars.size <= 56 { continue }
-    shots = text_of(chars[56..])
-      .replace(",", " ")
-      .replace("*", "")
-      .words()
-      .filter_map(word => word.to_int())
-    rows[rows.size - 1].2.append(shots)
-  }
+  text = screen(played)
+  rows = rows_of(text)
 
   lost = List.filled_by(20, at => at + 1).filter(shot => not played.records[shot - 1].is_goal())
-  expect rows.flat_map(row => row.2).sorted() == lost
+  expect rows.flat_map(row => row.shots).map(shot => shot.number).sorted() == lost
   expect text.contains("You scored {20 - lost.size} of 20.")
-  for (count, said, shots) in rows {
-    expect count == shots.size
-    for shot in shots {
-      expect report.cause_of(played.records[shot - 1]).map(cause => words.cause(cause)) == said
+  for row in rows {
+    expect row.count == row.shots.size
+    for shot in row.shots {
+      cause = report.cause_of(played.records[shot.number - 1])
+      expect cause.map(found => words.cause(found)) == row.cause
     }
   }
-}
-
-const star_line = "* He had your side, and stretched to the other height."
-const high_right = Plan { fake: :left, adjustments: [:shift(:right)] }
-const low_right = Plan { fake: :left, adjustments: [:shift(:right), :lower] }
-
-// The report's words, without the spaces and line breaks that lay them out.
-fn report_words(plans: [Plan]) -> Text {
-  var session = ui.Session.new((80, 40))
-  screen(edit session, game_after(plans)).words().list().join(" ")
 }
 
 test "a low ball that he saves from a high dive stays on its habit's row, with a star" {
@@ -103,20 +117,15 @@ test "a shot has a star exactly when it didn't end where its row says" (
   rival: Rival,
 ) {
   played = game_after(plans, rival)
-  var session = ui.Session.new((80, 40))
-  text = screen(edit session, played)
+  text = screen(played)
 
-  var said = Text(), stars = 0
-  for line in text.lines()[3..39] {
-    chars = line.char_list()
-    if chars.size <= 56 { continue }
-    if not text_of(chars[..56]).is_blank() { said = text_of(chars[5..55]).trim() }
-    for word in text_of(chars[56..]).replace(",", " ").words() {
-      number = word.trim_suffix("*").to_int() else continue
-      is_elsewhere = said.cut_text("you go ").1 is some(zone)
-        and played.records[number - 1].outcome is :thrown(shot)
+  var stars = 0
+  for row in rows_of(text) {
+    for listed in row.shots {
+      is_elsewhere = row.cause.cut_text("you go ").1 is some(zone)
+        and played.records[listed.number - 1].outcome is :thrown(shot)
         and shot.aim.ending().map(ending => words.zone(ending)) != zone
-      expect word.ends_with("*") == is_elsewhere
+      expect listed.has_star == is_elsewhere
       if is_elsewhere { stars += 1 }
     }
   }
@@ -124,5 +133,3 @@ test "a shot has a star exactly when it didn't end where its row says" (
   notes = if stars > 0 { 1 } else { 0 }
   expect text.count(star_line) == notes and text.count("*") == stars + notes
 }
-
-fn text_of(chars: [Char]) -> Text { chars.map(char => "{char}").join("") }
