@@ -1,8 +1,6 @@
 import ./aim { Adjustment }
 import ./goal { Direction, Side }
-import ./players { Plan, game_after }
-
-const fake_left_shoot_right = Plan { fake: :left, adjustments: [:shift(:right)] }
+import ./players { Plan, fake_left_shoot_right, game_after }
 
 fn last_dive(played: Game) -> Dive? {
   if played.records.last()?.outcome is some(:thrown(shot)) { shot.dive } else { none }

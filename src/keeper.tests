@@ -1,13 +1,9 @@
 import random
-import ./goal { Direction, Side }
+import ./goal {
+  Direction, Side, high_left, high_middle, high_right, low_left, low_middle, low_right,
+}
 import ./habit { Cue }
 
-const high_left = Zone { side: :left, height: :high }
-const low_left = Zone { side: :left, height: :low }
-const high_middle = Zone { side: :middle, height: :high }
-const low_middle = Zone { side: :middle, height: :low }
-const high_right = Zone { side: :right, height: :high }
-const low_right = Zone { side: :right, height: :low }
 const zones = [high_left, high_middle, high_right, low_left, low_middle, low_right]
 
 fn straight(fake: Direction? = none) -> Approach {

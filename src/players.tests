@@ -15,6 +15,9 @@ pub data Plan {
   finish: Finish = :shoot,
 }
 
+pub const fake_left_shoot_right = Plan { fake: :left, adjustments: [:shift(:right)] }
+pub const fake_left_bounce_right = Plan { fake: :left, adjustments: [:shift(:right), :lower] }
+
 pub fn follow(edit played: Game, plan: Plan) {
   gap = if plan.is_on_beat { 500ms } else { 0s }
   for at, side in plan.steps { _ = played.play(:step(side), gap * at) }

@@ -1,17 +1,14 @@
-import ./goal { Zone }
-import ./players { Plan, game_after }
+import ./goal { high_right }
+import ./players { Plan, fake_left_bounce_right, fake_left_shoot_right, game_after }
 import ./rival { Rival }
-
-const high_right = Zone { side: :right, height: :high }
-const trick = Plan { fake: :left, adjustments: [:shift(:right)] }
 
 test "each kind of loss has its cause, and the costliest comes first" {
   played = game_after([
     Plan { fake: :right, adjustments: [:shift(:right)] },
     Plan { finish: :land },
-    trick,
+    fake_left_shoot_right,
     Plan { finish: :fourth_step },
-    Plan { fake: :left, adjustments: [:shift(:right), :lower] },
+    fake_left_bounce_right,
     Plan { adjustments: [:shift(:left), :spin(:left)] },
     Plan {},
     Plan { fake: :left, adjustments: [:shift(:left)] },
@@ -34,13 +31,17 @@ test "a stretch is put down to a ragged run only if there was a fake" {
 
 test "a stretch at a stale fake is put down to the run, if that was ragged too" {
   (is_on_beat, cause) = each((true, Cause.stale_fake), (false, Cause.ragged_run))
-  played = game_after([trick, trick, trick, Plan { fake: :left, is_on_beat }], :professor)
+  played = game_after(
+    List.filled(3, fake_left_shoot_right) + [Plan { fake: :left, is_on_beat }],
+    :professor,
+  )
   expect cause_of(played.records[3]) == cause
 }
 
 test "the report finds a habit that hangs on the fake" {
   mirror = Plan { fake: :right, adjustments: [:shift(:left)] }
-  played = game_after(List.filled_by(20, at => if at % 5 < 3 { trick } else { mirror }))
+  played =
+    game_after(List.filled_by(20, at => if at % 5 < 3 { fake_left_shoot_right } else { mirror }))
   expect losses(played.records)[0].cause == :habit(Habit { cue: :fake(:left), ending: high_right })
 }
 

@@ -1,10 +1,8 @@
-import ./players { Plan, game_after }
+import ./players { Plan, fake_left_bounce_right, fake_left_shoot_right, game_after }
 import ./screen_text { columns, without_layout }
 import ./typing { down }
 
 const star_line = "* He had your side, and stretched to the other height."
-const high_right = Plan { fake: :left, adjustments: [:shift(:right)] }
-const low_right = Plan { fake: :left, adjustments: [:shift(:right), :lower] }
 
 // A cause as the report lists it.
 type Row { count: Int, cause: Text, shots: List<ListedShot> = [] }
@@ -90,7 +88,12 @@ test "the screen has each lost shot once, beside its cause and their number" (
 }
 
 test "a low ball that he saves from a high dive stays on its habit's row, with a star" {
-  text = report_words(List.filled_by(20, at => if at is 2 | 5 { low_right } else { high_right }))
+  text = report_words(List.filled_by(20, at => if at is 2 | 5 {
+    fake_left_bounce_right
+  } else {
+    fake_left_shoot_right
+  }))
+
   expect text.contains("You scored 1 of 20.")
   expect text.contains(
     "The habits that gave you away 19 given the choice, you go high right shots 2, 3*, 4, 5, 6*, "
@@ -99,12 +102,12 @@ test "a low ball that he saves from a high dive stays on its habit's row, with a
 }
 
 test "a high ball that he saves from a low dive has a star, explained above the other shots" {
-  expect report_words([low_right, high_right, Plan { finish: :land }])
+  expect report_words([fake_left_bounce_right, fake_left_shoot_right, Plan { finish: :land }])
     .contains("you go low right shot 2* {star_line} Other lost shots")
 }
 
 test "a lucky guess or a sideways stretch has no star, and nor has a ball that spun to him" {
-  guessed = Plan { ..low_right, fake: :right }
+  guessed = Plan { ..fake_left_bounce_right, fake: :right }
   spun = Plan { fake: :left, adjustments: [:spin(:right)] }
   text = report_words([guessed, spun, Plan { adjustments: [:lower] }])
   expect text.contains("you go low right shot 2 Other lost shots")

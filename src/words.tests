@@ -1,8 +1,6 @@
 import ./approach { Approach }
+import ./goal { high_right, low_left }
 import ./habit { Evidence }
-
-const low_left = Zone { side: :left, height: :low }
-const high_right = Zone { side: :right, height: :high }
 
 test "each cue is put in words of its own" {
   (cue, said) = each(
