@@ -24,6 +24,11 @@ test "a record in the first release's layout opens" {
   expect load("record")?.notebook[0].situation.previous?.height == :low
 }
 
+test "a record is written in the first release's layout" {
+  save("record", parse(sample) else panic("it isn't empty"))
+  expect io.read_text("record") == sample
+}
+
 test "a file that isn't a record can't be loaded, and is never overwritten" {
   contents = each(
     "hello",

@@ -5,7 +5,7 @@ import extra/tui
 import server/scenarios { HostProcess, read_file, set_disk_fault, start_command, wait, write_file }
 import ./main
 import ./progress { Bests, Progress }
-import ./screen_text { without_layout }
+import ./screen_text { columns, without_layout }
 import ./typing { four_steps, left, right, up, winning_game }
 
 const home_record = "/home/ann/.keeper-remembers"
@@ -129,12 +129,42 @@ fn ladder_at_next_start(arguments: Str = "") -> Text {
   ladder
 }
 
+fn saved_in(path: Str) -> Progress? {
+  json.decode_saved<Progress>(try read_file(path)) catch _ { none }
+}
+
 // The file has the score of `winning_game`, its notebook, which ends high right, and no other game.
 fn holds_winning_game(path: Str) -> Bool {
-  saved = json.decode_saved<Progress>(read_file(path) else "") catch _ { return false }
+  saved = saved_in(path) else return false
   saved.bests == Bests { rookie: 16 }
     and saved.notebook.size == 8
     and saved.notebook[7].ending.height is :high
+}
+
+test "--help lists the one option, and a wrong command line exits with 2" with scenarios {
+  at_home(() => {
+    help = scenarios.run_command("--help")
+    expect help.exit_code == 0 and help.stdout.contains("--record FILE")
+    bogus = scenarios.run_command("--bogus")
+    expect bogus.exit_code == 2 and bogus.stderr == "keeper: unknown option --bogus (see --help)\n"
+    expect scenarios.run_command("--record").exit_code == 2
+  })
+}
+
+test "a report in a window that's too small ignores Enter, but not Q" with scenarios {
+  at_home(() => {
+    var window = Window.before_last_shot()
+    _ = window.play([winning_game[19]])
+    window.process.resize(79, 24)
+    expect window.press("").contains("at least 80 by 24")
+    _ = window.press("\r")
+    window.process.resize(80, 24)
+    expect window.press("").contains("FULL TIME. You scored 16 of 20.")
+
+    window.process.resize(79, 24)
+    expect window.press("").contains("at least 80 by 24")
+    expect window.leave(:q) == (0, "")
+  })
 }
 
 test "quitting after nineteen shots leaves no file" with scenarios {
@@ -188,6 +218,41 @@ test "the Professor has scouted a game from before a restart" with scenarios {
       .contains("His read: after a shot high right, you go high left (4 of 4).")
     expect second.leave(:q) == (0, "")
     expect read_file(home_record) is none
+  })
+}
+
+test "twenty fouls against the Professor leave the notebook as it was" with scenarios {
+  set_time_limit(120s)
+  at_home(() => {
+    write_file(home_record, all_open_record)
+    var first = Window.at_ladder()
+    _ = first.press("{up}{up} ")
+    _ = first.play(winning_game)
+    expect first.press("\r ").contains("The Professor")
+    _ = first.play(twenty_fouls)
+    expect first.leave(:q) == (0, "")
+    expect saved_in(home_record)?.bests == Bests { rookie: 16, cat: 14, professor: 0 }
+
+    second = Window.in_game()
+    screen = second.pane.frame(0).text()
+    expect screen.lines()[4..12].map(line => columns(line, 69, 80)).join(", ")
+      == "low left, low left, high right, low right, low right, low left, low left, high right"
+  })
+}
+
+test "a record that's deleted between games comes back with both of them" with scenarios {
+  set_time_limit(120s)
+  at_home(() => {
+    var window = Window.before_last_shot()
+    expect window.play([winning_game[19]]).contains("FULL TIME")
+    scenarios.remove_file(home_record)
+    ladder = window.press("\r")
+    expect ladder.contains("The Rookie Best 16") and ladder.contains("> The Cat Not played")
+
+    _ = window.press(" ")
+    _ = window.play(twenty_fouls)
+    expect saved_in(home_record)?.bests == Bests { rookie: 16, cat: 0 }
+    expect window.leave(:q) == (0, "")
   })
 }
 

@@ -69,6 +69,24 @@ test "Enter doesn't start again during an attempt or its result" {
   expect player.state == before
 }
 
+test "the line under each result says why it came about" {
+  var player = Player.in_game()
+  for (keys, headline, why) in [
+    (four_steps, "TOO MANY STEPS!", "After three steps, jump with Space."),
+    (
+      "{up} ",
+      "LANDED WITH THE BALL!",
+      "Shoot before you come down. Steps on the beat keep you up longer.",
+    ),
+    ("{up} d{right} ", "GOAL!", "He had nothing to count yet, so he followed your body."),
+  ] {
+    screen = player.press(keys, wait: 1s)
+    expect screen.lines()[21].trim().starts_with(headline) and screen.lines()[22].trim() == why
+    _ = player.press("", wait: 1s)
+    _ = player.press(" ")
+  }
+}
+
 test "the score doesn't give away a ball that's still on its way" {
   var player = Player.in_game()
   player.run(clean_run)

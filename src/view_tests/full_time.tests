@@ -1,6 +1,6 @@
 // Reaching the report, scrolling it and leaving it.
 import ../game { Game }
-import ../typing { down, four_steps, right, shift_down, shift_up, up }
+import ../typing { down, four_steps, right, shift_down, shift_up, up, winning_game }
 import ./player { Player }
 
 test "Enter doesn't skip the report while the last result is on show" {
@@ -28,6 +28,21 @@ test "after twenty attempts the report shows the goals and the habits, until Ent
   expect player.press(" ").contains("20 to go") and player.state.game == Game.new(:rookie)
 }
 
+test "the report rates the score" {
+  (shots, goals, rating) = each(
+    (5, 4, "He'll sleep well tonight."),
+    (6, 5, "He had the better of you."),
+    (12, 9, "He had the better of you."),
+    (13, 10, "A fair duel."),
+    (17, 13, "A fair duel."),
+    (18, 14, "You kept him guessing."),
+  )
+
+  var player = Player.in_game()
+  _ = player.play(winning_game[..shots])
+  expect player.give_up().contains("FULL TIME. You scored {goals} of 20. {rating}")
+}
+
 test "the longest reports can be read to the end in the smallest window" {
   var player = Player.at_long_report()
   expect player.screen().contains("FULL TIME") and not player.screen().contains("Other lost shots")
@@ -43,4 +58,14 @@ test "a burst of arrows stops at each end of the report, and comes straight back
   next_to_last = player.press(up)
   expect player.press("{to_top.repeat(30)}{to_end}") == second_row
   expect player.press("{to_end.repeat(30)}{to_top}") == next_to_last
+}
+
+test "End and Page Down go to the bottom of the report, Home and Page Up back, and Space nowhere" {
+  (to_end, to_top) = each(("\x1b[F", "\x1b[H"), ("\x1b[6~", "\x1b[5~"))
+  var player = Player.at_long_report()
+  top = player.screen()
+  bottom = player.press(down.repeat(30))
+  expect bottom != top and player.press(" ") == bottom
+  expect player.press(to_top) == top and player.press(" ") == top
+  expect player.press(to_end) == bottom
 }
