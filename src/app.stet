@@ -1,6 +1,6 @@
 // Which screen is showing, and what each button does there.
 import ./attempt { Attempt, Move }
-import ./game { Game, Record }
+import ./game { Game, PastAttempt }
 import ./goal { Direction, Side }
 import ./progress { Progress }
 import ./rival { Rival }
@@ -18,7 +18,7 @@ pub type Freeze = Duration where it >= 0s
 // The end of an attempt. `before` is the game just before the move that ended it.
 pub data Replay {
   before: Game,
-  record: Record,
+  attempt: PastAttempt,
   started: Duration,
   // How long a save kept keys from being read. There's no telling when in that time they were
   // pressed, so the result stays this much longer.
@@ -41,10 +41,10 @@ pub type App {
 }
   // Play stops at twenty attempts and not before, and a replay is of the latest one.
   claim match @screen {
-    :intro | :ladder(_) => @game.records.is_empty()
-    :playing => @game.records.size < 20
-    :replay(replay) => @game.records == replay.before.records + [replay.record]
-    :report => @game.records.size == 20
+    :intro | :ladder(_) => @game.history.is_empty()
+    :playing => @game.history.size < 20
+    :replay(replay) => @game.history == replay.before.history + [replay.attempt]
+    :report => @game.history.size == 20
   }
 
   // A keeper who's locked can't be chosen or played.
@@ -53,7 +53,7 @@ pub type App {
 
   // The record changes as the twentieth attempt ends, and otherwise only by another window's game.
   claim every method except [catch_up] {
-    if (old @game.records).size < 20 and @game.records.size == 20 {
+    if (old @game.history).size < 20 and @game.history.size == 20 {
       @progress.follows_game(old @progress, @game)
     } else {
       @progress == old @progress
@@ -62,7 +62,7 @@ pub type App {
 
   // A save falls due as a game is finished, and at no other time.
   claim every method except [note_save] {
-    is_finished = (old @game.records).size < 20 and @game.records.size == 20
+    is_finished = (old @game.history).size < 20 and @game.history.size == 20
     @saving == if is_finished { :due } else { old @saving }
   }
 
@@ -71,14 +71,14 @@ pub type App {
 
   // Nothing changes an attempt that's over, or ends two at once.
   claim every method {
-    @game.records == old @game.records
-      or (@screen is :replay(replay) and @game.records == old @game.records + [replay.record])
+    @game.history == old @game.history
+      or (@screen is :replay(replay) and @game.history == old @game.history + [replay.attempt])
   }
 
-pub fn App.new(record: Progress) -> App {
-  claim result.progress == record and result.screen is :intro
+pub fn App.new(progress: Progress) -> App {
+  claim result.progress == progress and result.screen is :intro
 
-  App { progress: record }
+  App { progress }
 }
 
 // Leaves the game behind, and keeps the record.
@@ -141,7 +141,7 @@ pub fn App.press(edit self, button: Button, now: Duration) {
 pub fn App.tick(edit self, now: Duration) {
   // The clock brings a jump down, and does nothing else.
   claim if old @screen is :playing and (old @game.current).has_landed(now) {
-    @has_just_ended(old self, now) and @game.records.last()?.outcome == :cancelled(:landed)
+    @has_just_ended(old self, now) and @game.history.last()?.outcome == :cancelled(:landed)
   } else {
     self == old self
   }
@@ -151,8 +151,8 @@ pub fn App.tick(edit self, now: Duration) {
 
 fn App.play(edit self, move: Move, now: Duration) {
   before = copy @game
-  record = @game.play(move, now) else return
-  @screen = :replay(Replay { before, record, started: now })
+  attempt = @game.play(move, now) else return
+  @screen = :replay(Replay { before, attempt, started: now })
   if @game.is_over() {
     was = copy @progress
     @progress.add_game(@game)
@@ -179,7 +179,7 @@ pub fn App.known_game(self, now: Duration) -> Game {
 }
 
 pub fn Replay.is_decided(self, now: Duration) -> Bool {
-  @record.outcome is :cancelled(_) or now - @started >= flight_time
+  @attempt.outcome is :cancelled(_) or now - @started >= flight_time
 }
 
 pub fn Replay.can_be_dismissed(self, now: Duration) -> Bool {
@@ -203,7 +203,7 @@ pub spec fn App.follows_press(self, was: App, button: Button, now: Duration) -> 
 
 pub spec fn App.follows_press_in_play(self, was: App, button: Button, now: Duration) -> Bool {
   before = was.game.current
-  outcome = @game.records.last()?.outcome
+  outcome = @game.history.last()?.outcome
 
   if before.has_landed(now) {
     @has_just_ended(was, now) and outcome == :cancelled(:landed)
@@ -218,7 +218,7 @@ pub spec fn App.follows_press_in_play(self, was: App, button: Button, now: Durat
       and shot.dive == was.game.keeper.choose_dive(before.approach, before.is_ragged())
   } else {
     @screen is :playing
-      and @game.records == was.game.records
+      and @game.history == was.game.history
       and @game.keeper == was.game.keeper
       and carries_on(before, button, now, @game.current)
   }
@@ -230,8 +230,8 @@ pub spec fn App.has_just_ended(self, was: App, now: Duration) -> Bool {
     and replay.started == now
     and replay.frozen_for == 0s
     and replay.before == was.game
-    and replay.record.approach == was.game.current.approach
-    and @game.records == was.game.records + [replay.record]
+    and replay.attempt.approach == was.game.current.approach
+    and @game.history == was.game.history + [replay.attempt]
     and @game.current == Attempt.new()
 }
 
@@ -314,7 +314,7 @@ pub spec fn only_aims(button: Button, current: Attempt) -> Bool {
 pub spec fn met_the_same_end(one: App, other: App) -> Bool {
   one.screen is :replay(mine)
     and other.screen is :replay(theirs)
-    and match (mine.record.outcome, theirs.record.outcome) {
+    and match (mine.attempt.outcome, theirs.attempt.outcome) {
       (:thrown(my_shot), :thrown(their_shot)) => my_shot.dive == their_shot.dive
       (:cancelled(my_foul), :cancelled(their_foul)) => my_foul == their_foul
       else => false

@@ -13,25 +13,25 @@ pub data Shot { aim: Aim, dive: Dive }
 pub type Outcome = thrown(Shot) | cancelled(Foul)
 
 // An attempt that's over.
-pub data Record { approach: Approach, outcome: Outcome }
+pub data PastAttempt { approach: Approach, outcome: Outcome }
 
 pub type Verdict = goal | saved | wide
 
 pub type Game {
-  pub readonly records: List<Record> = [],
+  pub readonly history: List<PastAttempt> = [],
   pub readonly keeper: Keeper,
   // What he remembered before the first attempt.
   pub readonly scouted: Notebook,
   pub readonly current: Attempt = Attempt.new(),
 }
-  claim @records.size <= attempts_per_game
+  claim @history.size <= attempts_per_game
 
   // What he counts is what really happened: the last eight shots on target, scouted or in this
   // game, and nothing else.
-  claim @keeper.memory == shots_on_target(@scouted, @records).last_items(8)
+  claim @keeper.memory == shots_on_target(@scouted, @history).last_items(8)
 
 pub fn Game.new(rival: Rival, last_notebook: Notebook = []) -> Game {
-  claim result.records.is_empty() and result.current == Attempt.new()
+  claim result.history.is_empty() and result.current == Attempt.new()
   claim result.keeper.rival == rival
   claim if rival is :professor {
     result.scouted == last_notebook
@@ -43,17 +43,17 @@ pub fn Game.new(rival: Rival, last_notebook: Notebook = []) -> Game {
   Game { scouted: opponent.memory, keeper: opponent }
 }
 
-pub fn Game.is_over(self) -> Bool { @records.size == attempts_per_game }
+pub fn Game.is_over(self) -> Bool { @history.size == attempts_per_game }
 
-pub fn Game.goals(self) -> Size { @records.count(record => record.is_goal()) }
+pub fn Game.goals(self) -> Size { @history.count(attempt => attempt.is_goal()) }
 
-// Returns the attempt's record, if this move ended it.
-pub fn Game.play(edit self, move: Move, now: Duration) -> Record? {
+// Returns the attempt, if this move ended it.
+pub fn Game.play(edit self, move: Move, now: Duration) -> PastAttempt? {
   spec before = old @current
-  spec is_on = (old @records).size < 20
+  spec is_on = (old @history).size < 20
 
   // An attempt that ends is counted once, earlier ones never change, and the next starts afresh.
-  claim @records == if result is some(record) { old @records + [record] } else { old @records }
+  claim @history == if result is some(attempt) { old @history + [attempt] } else { old @history }
   claim if result is not none { @current == Attempt.new() }
 
   // These are the only ways for it to end, and each always ends it.
@@ -78,7 +78,7 @@ pub fn Game.play(edit self, move: Move, now: Duration) -> Record? {
   claim @keeper.rival == old @keeper.rival and @scouted == old @scouted
 
   // The approach holds the steps and the fake that were made, and nothing else gets into it.
-  claim if result is some(record) { record.approach == before.approach }
+  claim if result is some(attempt) { attempt.approach == before.approach }
   claim if is_on and result is none {
     @current.approach.steps == match move {
       :step(side) if before.jump is none => before.approach.steps + [side]
@@ -106,15 +106,15 @@ pub fn Game.play(edit self, move: Move, now: Duration) -> Record? {
 
   if @is_over() { return none }
   end = try @current.play(move, now)
-  record = Record { approach: @current.approach, outcome: @outcome(end) }
+  attempt = PastAttempt { approach: @current.approach, outcome: @outcome(end) }
 
   if end is :thrown and @current.aim.ending() is some(ending) {
     @keeper.remember(@current.approach, ending)
   }
 
-  @records.push(record)
+  @history.push(attempt)
   @current = Attempt.new()
-  record
+  attempt
 }
 
 fn Game.outcome(self, end: End) -> Outcome {
@@ -148,7 +148,7 @@ pub fn Shot.verdict(self) -> Verdict {
   if @dive.stops(ending, has_spin: @aim.spin() is not none) { :saved } else { :goal }
 }
 
-pub fn Record.is_goal(self) -> Bool {
+pub fn PastAttempt.is_goal(self) -> Bool {
   claim if @outcome is :cancelled(_) { not result }
   claim if @outcome is :thrown(shot) { result == (shot.verdict() is :goal) }
 
@@ -157,9 +157,9 @@ pub fn Record.is_goal(self) -> Bool {
 
 // The scouted shots, and then each ball that crossed the line, with its approach and where the one
 // before it went.
-pub spec fn shots_on_target(scouted: [Sighting], records: [Record]) -> [Sighting] {
-  latest = records.last() else return scouted
-  earlier = shots_on_target(scouted, records[..records.size - 1])
+pub spec fn shots_on_target(scouted: [Sighting], history: [PastAttempt]) -> [Sighting] {
+  latest = history.last() else return scouted
+  earlier = shots_on_target(scouted, history[..history.size - 1])
   :thrown(shot) = latest.outcome else return earlier
   ending = shot.aim.ending() else return earlier
   situation = Situation { approach: latest.approach, previous: earlier.last()?.ending }

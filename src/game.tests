@@ -3,31 +3,31 @@ import ./goal { Direction, Side }
 import ./players { Plan, fake_left_shoot_right, game_after }
 
 fn last_dive(played: Game) -> Dive? {
-  if played.records.last()?.outcome is some(:thrown(shot)) { shot.dive } else { none }
+  if played.history.last()?.outcome is some(:thrown(shot)) { shot.dive } else { none }
 }
 
 test "the same trick works once" {
   played = game_after(List.filled(20, fake_left_shoot_right))
-  expect played.is_over() and played.goals() == 1 and played.records[0].is_goal()
+  expect played.is_over() and played.goals() == 1 and played.history[0].is_goal()
 }
 
 test "swapping corners every time is soon found out" {
   other = Plan { fake: :left, adjustments: [:shift(:left)] }
   played =
     game_after(List.filled_by(20, at => if at % 2 == 0 { fake_left_shoot_right } else { other }))
-  expect played.records[5..].all(record => not record.is_goal())
+  expect played.history[5..].all(attempt => not attempt.is_goal())
 }
 
 test "teaching him a habit and then breaking it scores" {
   betrayal = Plan { fake: :left, adjustments: [:shift(:left)] }
-  expect game_after(List.filled(3, fake_left_shoot_right) + [betrayal]).records[3].is_goal()
+  expect game_after(List.filled(3, fake_left_shoot_right) + [betrayal]).history[3].is_goal()
 }
 
 test "spin gets a bounce past a keeper who went high on that side" {
   plain = Plan { adjustments: [:shift(:right), :lower] }
   spun = Plan { adjustments: [:spin(:right)] }
-  expect not game_after([fake_left_shoot_right, plain]).records[1].is_goal()
-  expect game_after([fake_left_shoot_right, spun]).records[1].is_goal()
+  expect not game_after([fake_left_shoot_right, plain]).history[1].is_goal()
+  expect game_after([fake_left_shoot_right, spun]).history[1].is_goal()
 }
 
 test "a foul or a wide ball costs one attempt, and teaches the keeper nothing" {
@@ -39,7 +39,7 @@ test "a foul or a wide ball costs one attempt, and teaches the keeper nothing" {
     ),
   ])
 
-  expect played.records.size == 1 and played.goals() == 0 and played.keeper == Keeper.new(:rookie)
+  expect played.history.size == 1 and played.goals() == 0 and played.keeper == Keeper.new(:rookie)
 }
 
 test "there's no twenty-first attempt" (move: Move) {
@@ -84,7 +84,7 @@ test "a ragged run changes the Cat's reach, but not where he dives or what he re
   expect last_dive(cat)?.evidence == last_dive(rookie)?.evidence
 
   clean = plans.map(plan => Plan { ..plan, is_on_beat: true })
-  expect game_after(clean, :cat).records == game_after(clean).records
+  expect game_after(clean, :cat).history == game_after(clean).history
 }
 
 test "the Professor plays on from a notebook as if its game had gone on" (
@@ -94,7 +94,7 @@ test "the Professor plays on from a notebook as if its game had gone on" (
 ) {
   resumed = game_after(later, :professor, game_after(earlier, rival).keeper.memory)
   unbroken = game_after(earlier[..] + later, :professor)
-  expect resumed.records == unbroken.records[12..] and resumed.keeper == unbroken.keeper
+  expect resumed.history == unbroken.history[12..] and resumed.keeper == unbroken.keeper
 }
 
 test "the Rookie and the Cat start empty" (last_notebook: Notebook) {

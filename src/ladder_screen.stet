@@ -6,15 +6,15 @@ import ./progress { Progress, goals_to_open }
 import ./rival { Rival }
 import ./styles
 
-pub fn draw(edit frame: Frame, record: Progress, chosen: Rival) {
+pub fn draw(edit frame: Frame, progress: Progress, chosen: Rival) {
   frame.put(1, 0, "THE KEEPER REMEMBERS", styles.title)
   frame.put(1, 2, "Choose a keeper. {goals_to_open} goals open the next keeper.", styles.strong)
   for at, rung in Rival.all {
     top = 4 + 4 * at
-    is_open = record.is_open(rung)
+    is_open = progress.is_open(rung)
     if rung == chosen { frame.put(1, top, ">", styles.title) }
     frame.put(3, top, rung.title, if is_open { styles.name_of(rung) } else { styles.muted })
-    frame.put_row(19, top, [standing(record, rung)])
+    frame.put_row(19, top, [standing(progress, rung)])
     for row, line in rules(rung) {
       frame.put(3, top + 1 + row, line, if is_open { Style {} } else { styles.muted })
     }
@@ -23,9 +23,9 @@ pub fn draw(edit frame: Frame, record: Progress, chosen: Rival) {
   play_screen.draw_keys(edit frame, [("↑ ↓", "choose"), ("Space", "play")])
 }
 
-fn standing(record: Progress, against: Rival) -> Run {
-  if not record.is_open(against) { return Run { text: "Locked", style: styles.muted } }
-  best = record.best(against) else return Run { text: "Not played" }
+fn standing(progress: Progress, against: Rival) -> Run {
+  if not progress.is_open(against) { return Run { text: "Locked", style: styles.muted } }
+  best = progress.best(against) else return Run { text: "Not played" }
   Run { text: "Best {best}", style: styles.good }
 }
 

@@ -4,7 +4,7 @@ import extra/tui { Frame, Run, Style }
 import ./app { App, Replay }
 import ./approach
 import ./attempt { Attempt }
-import ./game { Game, Record, attempts_per_game }
+import ./game { Game, PastAttempt, attempts_per_game }
 import ./meter
 import ./notebook
 import ./scene
@@ -36,18 +36,18 @@ pub fn draw(edit frame: Frame, state: App, now: Duration) {
 pub fn draw_score(edit frame: Frame, played: Game) {
   frame.put(1, 0, "THE KEEPER REMEMBERS", styles.title)
   for at in 0..attempts_per_game {
-    mark = played.records.get(at).map(record => score_mark(record))
+    mark = played.history.get(at).map(attempt => score_mark(attempt))
     frame.put_row(27 + at + at / 5, 0, [mark else Run { text: "·", style: styles.muted }])
   }
 
   frame.put(58, 0, "Goals {played.goals()}", styles.good)
-  frame.put(68, 0, "{attempts_per_game - played.records.size} to go", Style {})
+  frame.put(68, 0, "{attempts_per_game - played.history.size} to go", Style {})
   frame.put(58, 1, played.keeper.rival.title, styles.name_of(played.keeper.rival))
 }
 
-fn score_mark(record: Record) -> Run {
-  match record.outcome {
-    _ if record.is_goal() => Run { text: "●", style: styles.good }
+fn score_mark(attempt: PastAttempt) -> Run {
+  match attempt.outcome {
+    _ if attempt.is_goal() => Run { text: "●", style: styles.good }
     :thrown(shot) if shot.verdict() is :saved => Run { text: "x", style: styles.bad }
     else => Run { text: "-", style: styles.warning }
   }
@@ -82,10 +82,10 @@ fn draw_prompt(edit frame: Frame, current: Attempt) {
 fn draw_result(edit frame: Frame, replay: Replay, now: Duration) {
   if replay.is_decided(now) {
     frame.put_row(1, message_row, [
-      Run { text: words.headline(replay.record), style: score_mark(replay.record).style },
-      Run { text: " {words.what_happened(replay.record)}" },
+      Run { text: words.headline(replay.attempt), style: score_mark(replay.attempt).style },
+      Run { text: " {words.what_happened(replay.attempt)}" },
     ])
-    frame.put(1, message_row + 1, words.why(replay.record), Style {})
+    frame.put(1, message_row + 1, words.why(replay.attempt), Style {})
   }
 
   if replay.can_be_dismissed(now) { draw_keys(edit frame, [("Space", "go on")]) }

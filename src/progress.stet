@@ -27,7 +27,7 @@ pub fn Progress.best(self, against: Rival) -> Goals? {
 }
 
 pub fn Progress.add_game(edit self, finished: Game) {
-  proved require finished.records.size == 20
+  proved require finished.history.size == 20
   claim @follows_game(old self, finished)
 
   @raise_best(finished.keeper.rival, finished.goals())
@@ -89,7 +89,7 @@ pub fn Progress.harder_than(self, chosen: Rival) -> Rival {
 // The game's score is the best against its keeper unless there was a better one, the other bests
 // are as they were, and the notebook is the game's.
 pub spec fn Progress.follows_game(self, was: Progress, finished: Game) -> Bool {
-  goals = finished.records.count(record => record.is_goal())
+  goals = finished.history.count(attempt => attempt.is_goal())
   @notebook == finished.keeper.memory and every against: Rival {
     is_beaten = against == finished.keeper.rival and goals > (was.best(against) else -1)
     if is_beaten {

@@ -11,11 +11,11 @@ fn with_bests(bests: Bests) -> Progress { Progress { bests, notebook: [] } }
 // Saved files have to go on opening, so this text mustn't change.
 const sample = `{"bests":{"rookie":16,"cat":0},"notebook":[{"situation":{"approach":{"steps":["left"],"fake":"right"},"previous":{"side":"left","height":"low"}},"ending":{"side":"right","height":"high"}}]}`
 
-test "a missing or empty file is a fresh start, and any record reads back" (record: Progress) {
+test "a missing or empty file is a fresh start, and any record reads back" (progress: Progress) {
   if each(false, true) { Fs.files["record"] = [] }
   expect load("record") is none
-  save("record", record)
-  expect load("record") == record
+  save("record", progress)
+  expect load("record") == progress
 }
 
 test "a record in the first release's layout opens" {

@@ -1,6 +1,6 @@
 // Why each attempt that didn't score was lost.
 import ./attempt { Foul }
-import ./game { Record, Shot }
+import ./game { PastAttempt, Shot }
 import ./habit { Habit }
 import ./keeper { Dive }
 
@@ -13,26 +13,26 @@ pub type Cause =
   | wide
   | foul(Foul)
 
-// `attempts` are positions in the game's records.
+// `attempts` are positions in the game's history.
 pub data Loss { cause: Cause, attempts: List<Size> }
 
 // Returns none for a goal.
-pub fn cause_of(record: Record) -> Cause? {
-  claim (result is none) == record.is_goal()
+pub fn cause_of(attempt: PastAttempt) -> Cause? {
+  claim (result is none) == attempt.is_goal()
 
   // A habit is only blamed for a save, and only if it's the one that the keeper acted on.
   claim if result is some(:habit(blamed)) {
-    record.outcome is :thrown(shot)
+    attempt.outcome is :thrown(shot)
       and shot.verdict() is :saved
       and shot.dive.evidence?.habit == blamed
   }
 
   // Each cause is given exactly when it's what happened.
-  claim match record.outcome {
+  claim match attempt.outcome {
     :cancelled(foul) => result == :foul(foul)
     :thrown(shot) => match shot.aim.ending() {
       none => result == :wide
-      some(_) if record.is_goal() => result is none
+      some(_) if attempt.is_goal() => result is none
       some(ending) if ending.side != shot.dive.zone.side => match result {
         some(:stretch) => not shot.dive.saw_fake
         some(:ragged_run) => shot.dive.saw_fake and shot.dive.flaws.is_ragged
@@ -48,7 +48,7 @@ pub fn cause_of(record: Record) -> Cause? {
     }
   }
 
-  match record.outcome {
+  match attempt.outcome {
     :cancelled(foul) => :foul(foul)
     :thrown(shot) => match shot.verdict() {
       :goal => none
@@ -69,14 +69,14 @@ fn cause_of_stretch(dive: Dive) -> Cause {
 }
 
 // Whether the shot is blamed on a habit, though it didn't end where that habit says.
-pub fn has_star(record: Record) -> Bool {
-  claim match (cause_of(record), record.outcome) {
+pub fn has_star(attempt: PastAttempt) -> Bool {
+  claim match (cause_of(attempt), attempt.outcome) {
     (some(:habit(blamed)), :thrown(shot)) => result == (shot.aim.ending() != blamed.ending)
     else => not result
   }
 
   // What the report says of a star is true: he had the side, and saved it at the other height.
-  claim if result and record.outcome is :thrown(shot) {
+  claim if result and attempt.outcome is :thrown(shot) {
     if shot.dive.zone == shot.dive.evidence?.habit.ending {
       shot.verdict() is :saved
         and shot.aim.ending() is some(ending)
@@ -85,23 +85,23 @@ pub fn has_star(record: Record) -> Bool {
     }
   }
 
-  cause_of(record) is some(:habit(blamed))
-    and record.outcome is :thrown(shot)
+  cause_of(attempt) is some(:habit(blamed))
+    and attempt.outcome is :thrown(shot)
     and shot.aim.ending() != blamed.ending
 }
 
 // Groups the lost attempts by cause, with the costliest first.
-pub fn losses(records: [Record]) -> List<Loss> {
-  claim result.sum(loss => loss.attempts.size) + records.count(record => record.is_goal())
-    == records.size
-  claim every loss in result { loss.is_true_of(records) }
-  claim every at, record in records {
-    record.is_goal() or any loss in result { loss.attempts.has(at) }
+pub fn losses(history: [PastAttempt]) -> List<Loss> {
+  claim result.sum(loss => loss.attempts.size) + history.count(attempt => attempt.is_goal())
+    == history.size
+  claim every loss in result { loss.is_true_of(history) }
+  claim every at, attempt in history {
+    attempt.is_goal() or any loss in result { loss.attempts.has(at) }
   }
 
   var found = List<Loss>()
-  for at, record in records {
-    cause = cause_of(record) else continue
+  for at, attempt in history {
+    cause = cause_of(attempt) else continue
     match found.find_where(loss => loss.cause == cause) {
       some(known) => found[known].attempts.push(at)
       none => found.push(Loss { cause, attempts: [at] })
@@ -112,6 +112,6 @@ pub fn losses(records: [Record]) -> List<Loss> {
   found
 }
 
-spec fn Loss.is_true_of(self, records: [Record]) -> Bool {
-  every at in @attempts { at < records.size and cause_of(records[at]) == @cause }
+spec fn Loss.is_true_of(self, history: [PastAttempt]) -> Bool {
+  every at in @attempts { at < history.size and cause_of(history[at]) == @cause }
 }

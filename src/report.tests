@@ -14,7 +14,7 @@ test "each kind of loss has its cause, and the costliest comes first" {
     Plan { fake: :left, adjustments: [:shift(:left)] },
   ])
 
-  expect losses(played.records) == [
+  expect losses(played.history) == [
     Loss { cause: :habit(Habit { cue: :anything, ending: high_right }), attempts: [2, 4] },
     Loss { cause: :guess, attempts: [0] },
     Loss { cause: :foul(:landed), attempts: [1] },
@@ -25,8 +25,8 @@ test "each kind of loss has its cause, and the costliest comes first" {
 }
 
 test "a stretch is put down to a ragged run only if there was a fake" {
-  expect cause_of(game_after([Plan { fake: :left }], :cat).records[0]) == :ragged_run
-  expect cause_of(game_after([Plan { steps: [:left; 3] }], :cat).records[0]) == :stretch
+  expect cause_of(game_after([Plan { fake: :left }], :cat).history[0]) == :ragged_run
+  expect cause_of(game_after([Plan { steps: [:left; 3] }], :cat).history[0]) == :stretch
 }
 
 test "a stretch at a stale fake is put down to the run, if that was ragged too" {
@@ -35,26 +35,26 @@ test "a stretch at a stale fake is put down to the run, if that was ragged too" 
     List.filled(3, fake_left_shoot_right) + [Plan { fake: :left, is_on_beat }],
     :professor,
   )
-  expect cause_of(played.records[3]) == cause
+  expect cause_of(played.history[3]) == cause
 }
 
 test "the report finds a habit that hangs on the fake" {
   mirror = Plan { fake: :right, adjustments: [:shift(:left)] }
   played =
     game_after(List.filled_by(20, at => if at % 5 < 3 { fake_left_shoot_right } else { mirror }))
-  expect losses(played.records)[0].cause == :habit(Habit { cue: :fake(:left), ending: high_right })
+  expect losses(played.history)[0].cause == :habit(Habit { cue: :fake(:left), ending: high_right })
 }
 
 test "every attempt is a goal or is listed once, under its own cause" (
   plans: List<Plan>,
   rival: Rival,
 ) {
-  records = game_after(plans, rival).records
-  found = losses(records)
+  history = game_after(plans, rival).history
+  found = losses(history)
   expect found.flat_map(loss => loss.attempts).sorted()
-    == List.filled_by(records.size, at => at).filter(at => not records[at].is_goal())
+    == List.filled_by(history.size, at => at).filter(at => not history[at].is_goal())
   for loss in found {
-    expect loss.attempts.all(at => cause_of(records[at]) == loss.cause)
+    expect loss.attempts.all(at => cause_of(history[at]) == loss.cause)
     expect found.count(other => other.cause == loss.cause) == 1
   }
 }

@@ -1,7 +1,7 @@
 // The screen after the last attempt: the goals, and what gave the other shots away.
 import extra/term_ui as ui
 import extra/tui { Run }
-import ./game { Game, Record, attempts_per_game }
+import ./game { Game, PastAttempt, attempts_per_game }
 import ./play_screen
 import ./report { Loss }
 import ./rival { Rival }
@@ -23,7 +23,7 @@ pub fn show(played: Game, opened: Rival? = none, is_unsaved: Bool = false) {
       ui.label("Your record couldn't be saved.", style: styles.bad)
     }
 
-    ui.scroll("losses", () => show_losses(played.records))
+    ui.scroll("losses", () => show_losses(played.history))
   })
 
   ui.canvas(height: :fixed(2), (edit frame) => {
@@ -33,33 +33,33 @@ pub fn show(played: Game, opened: Rival? = none, is_unsaved: Bool = false) {
 
 pub fn scroll_by(rows: Int) { ui.scroll_by("losses", rows) }
 
-fn show_losses(records: [Record]) {
-  losses = report.losses(records)
+fn show_losses(history: [PastAttempt]) {
+  losses = report.losses(history)
   habits = losses.filter(loss => loss.cause is :habit(_))
   others = losses.filter(loss => loss.cause is not :habit(_))
   ui.column(gap: 1, () => {
     if habits.is_empty() {
       ui.label("No habit gave a shot away.", style: styles.title)
     } else {
-      show_section("The habits that gave you away", habits, records)
+      show_section("The habits that gave you away", habits, history)
     }
 
-    if records.any(record => report.has_star(record)) {
+    if history.any(attempt => report.has_star(attempt)) {
       ui.label(words.star_note, style: styles.muted)
     }
 
-    if not others.is_empty() { show_section("Other lost shots", others, records) }
+    if not others.is_empty() { show_section("Other lost shots", others, history) }
   })
 }
 
-fn show_section(title: Str, losses: [Loss], records: [Record]) {
+fn show_section(title: Str, losses: [Loss], history: [PastAttempt]) {
   ui.column(() => {
     ui.label(title, style: styles.title)
     for loss in losses {
       ui.row(gap: 1, () => {
         ui.label("{loss.attempts.size}", style: styles.bad, align: :right, width: :fixed(3))
         ui.label(words.cause(loss.cause), width: :fixed(50))
-        ui.text(words.shot_numbers(loss.attempts, records), style: styles.muted, width: :fill)
+        ui.text(words.shot_numbers(loss.attempts, history), style: styles.muted, width: :fill)
       })
     }
   })

@@ -61,7 +61,7 @@ test "a game of fouls blames no habit, and lists every shot" {
 test "only habits are listed as habits" (plans: [Plan; 20], rival: Rival) {
   played = game_after(plans, rival)
   (above, below) = screen(played).cut_text("Other lost shots")
-  for loss in report.losses(played.records) {
+  for loss in report.losses(played.history) {
     section = if loss.cause is :habit(_) { above } else { below else "" }
     expect section.contains(words.cause(loss.cause))
   }
@@ -75,13 +75,13 @@ test "the screen has each lost shot once, beside its cause and their number" (
   text = screen(played)
   rows = rows_of(text)
 
-  lost = List.filled_by(20, at => at + 1).filter(shot => not played.records[shot - 1].is_goal())
+  lost = List.filled_by(20, at => at + 1).filter(shot => not played.history[shot - 1].is_goal())
   expect rows.flat_map(row => row.shots).map(shot => shot.number).sorted() == lost
   expect text.contains("You scored {20 - lost.size} of 20.")
   for row in rows {
     expect row.count == row.shots.size
     for shot in row.shots {
-      cause = report.cause_of(played.records[shot.number - 1])
+      cause = report.cause_of(played.history[shot.number - 1])
       expect cause.map(found => words.cause(found)) == row.cause
     }
   }
@@ -126,7 +126,7 @@ test "a shot has a star exactly when it didn't end where its row says" (
   for row in rows_of(text) {
     for listed in row.shots {
       is_elsewhere = row.cause.cut_text("you go ").1 is some(zone)
-        and played.records[listed.number - 1].outcome is :thrown(shot)
+        and played.history[listed.number - 1].outcome is :thrown(shot)
         and shot.aim.ending().map(ending => words.zone(ending)) != zone
       expect listed.has_star == is_elsewhere
       if is_elsewhere { stars += 1 }

@@ -86,10 +86,10 @@ pub fn live(current: Attempt, against: Rival, now: Duration) -> Picture {
 pub fn replayed(replay: Replay, now: Duration) -> Picture {
   ended = replay.before.current
   against = replay.before.keeper.rival
-  :thrown(shot) = replay.record.outcome else return live(ended, against, replay.started)
+  :thrown(shot) = replay.attempt.outcome else return live(ended, against, replay.started)
 
   passed = now - replay.started
-  is_cheering = replay.record.is_goal() and replay.is_decided(now) and passed < cheer_time
+  is_cheering = replay.attempt.is_goal() and replay.is_decided(now) and passed < cheer_time
   var scene = court.empty(cheer: if is_cheering { passed.ms() / 150 } else { 0 })
 
   waiting_keeper(ended.approach)

@@ -120,10 +120,10 @@ test "each keeper wears a shirt of his own, in play and on a result" {
   _ = played.play(:step(:middle), 0s)
   _ = played.play(:jump, 0s)
   before = copy played
-  record = played.play(:shoot, each(0s, 1m)) else panic("it's thrown, or he has landed")
+  attempt = played.play(:shoot, each(0s, 1m)) else panic("it's thrown, or he has landed")
   for scene in [
     live(before.current, against, 0s),
-    replayed(Replay { before, record, started: 0s }, 1s),
+    replayed(Replay { before, attempt, started: 0s }, 1s),
   ] {
     var frame = Frame.new((court.columns, court.rows))
     scene.draw(edit frame, 0, 0)

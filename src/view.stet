@@ -34,7 +34,7 @@ pub fn show(edit state: App) {
 fn show_screen(edit state: App, now: Duration) {
   // The way back to the ladder is only offered at full time, and can't skip the report.
   claim before App.back_at_ladder(_) {
-    (old state.game.records).size == 20 and old state.screen is :report
+    (old state.game.history).size == 20 and old state.screen is :report
   }
 
   match state.screen {

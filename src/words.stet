@@ -1,5 +1,5 @@
 // How moves, habits and results are put to the player.
-import ./game { Record, Shot }
+import ./game { PastAttempt, Shot }
 import ./goal { Side, Zone }
 import ./habit { Cue, Habit }
 import ./keeper { Dive }
@@ -33,8 +33,8 @@ fn occasion(cue: Cue) -> Text {
   }
 }
 
-pub fn headline(record: Record) -> Text {
-  match record.outcome {
+pub fn headline(attempt: PastAttempt) -> Text {
+  match attempt.outcome {
     :cancelled(:fourth_step) => "TOO MANY STEPS!"
     :cancelled(:landed) => "LANDED WITH THE BALL!"
     :thrown(shot) => match shot.verdict() {
@@ -45,8 +45,8 @@ pub fn headline(record: Record) -> Text {
   }
 }
 
-pub fn what_happened(record: Record) -> Text {
-  match record.outcome {
+pub fn what_happened(attempt: PastAttempt) -> Text {
+  match attempt.outcome {
     :cancelled(_) => "The shot is cancelled."
     :thrown(shot) => flight(shot)
   }
@@ -59,8 +59,8 @@ fn flight(shot: Shot) -> Text {
   if shot.verdict() is :saved { "{dive}, and stretched." } else { "{dive}." }
 }
 
-pub fn why(record: Record) -> Text {
-  match record.outcome {
+pub fn why(attempt: PastAttempt) -> Text {
+  match attempt.outcome {
     :cancelled(:fourth_step) => "After three steps, jump with Space."
     :cancelled(:landed) => "Shoot before you come down. Steps on the beat keep you up longer."
     :thrown(shot) => reasoning(shot.dive)
@@ -85,14 +85,14 @@ pub fn cause(reason: Cause) -> Text {
   }
 }
 
-// As in "shots 3, 8*", for the positions 2 and 7 in `records`.
-pub fn shot_numbers(attempts: [Size], records: [Record]) -> Text {
-  numbers = attempts.map(at => "{at + 1}{star(records[at])}").join(", ")
+// As in "shots 3, 8*", for the positions 2 and 7 in `history`.
+pub fn shot_numbers(attempts: [Size], history: [PastAttempt]) -> Text {
+  numbers = attempts.map(at => "{at + 1}{star(history[at])}").join(", ")
   if attempts.size == 1 { "shot {numbers}" } else { "shots {numbers}" }
 }
 
-fn star(record: Record) -> Str {
-  if report.has_star(record) { "*" } else { "" }
+fn star(attempt: PastAttempt) -> Str {
+  if report.has_star(attempt) { "*" } else { "" }
 }
 
 pub const star_note = "* He had your side, and stretched to the other height."

@@ -118,7 +118,7 @@ pub fn Player.play(edit self, attempts: [Text]) -> List<Text> {
 
 // Takes fouls until full time, and returns the report's words without their layout.
 pub fn Player.give_up(edit self) -> Text {
-  _ = @play(List.filled(20 - @state.game.records.size, four_steps))
+  _ = @play(List.filled(20 - @state.game.history.size, four_steps))
   without_layout(@screen())
 }
 

@@ -2,7 +2,7 @@
 import random
 import ../aim { Aim }
 import ../approach { Approach }
-import ../game { Record }
+import ../game { PastAttempt }
 import ../referee { Call, Press, Referee, Try }
 import ./player { Player, full_foot, key_for }
 
@@ -23,9 +23,9 @@ fn as_try(approach: Approach, aim: Aim) -> Try {
   }
 }
 
-fn expect_called(record: Record, call: Call, made: Try) {
-  match record.outcome {
-    :thrown(shot) => expect call is :shot and as_try(record.approach, shot.aim) == made
+fn expect_called(attempt: PastAttempt, call: Call, made: Try) {
+  match attempt.outcome {
+    :thrown(shot) => expect call is :shot and as_try(attempt.approach, shot.aim) == made
     :cancelled(foul) => expect call.name == foul.name
   }
 }
@@ -55,8 +55,8 @@ fn Player.act(edit self, edit model: Referee, action: Action) {
 fn Player.expect_to_agree(edit self, model: Referee) {
   screen = @screen()
   played = @state.game
-  expect played.records.size == model.calls.size
-  for at, (call, made) in model.calls { expect_called(played.records[at], call, made) }
+  expect played.history.size == model.calls.size
+  for at, (call, made) in model.calls { expect_called(played.history[at], call, made) }
   expect as_try(played.current.approach, played.current.aim) == model.current
   expect played.current.timings.count(timing => timing is :stutter) == model.stutters
 
