@@ -13,8 +13,7 @@ pub const stale_count = 3
 // His latest sightings, oldest first.
 pub type Notebook = List<Sighting> where it.size <= memory_size
 
-pub type Keeper { pub readonly rival: Rival, pub readonly memory: List<Sighting> }
-  claim @memory.size <= memory_size
+pub type Keeper { pub readonly rival: Rival, pub readonly memory: Notebook }
 
 // What's wrong with an attempt, of the things that this keeper punishes.
 pub data Flaws { is_ragged: Bool = false, is_stale: Bool = false }

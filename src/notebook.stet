@@ -2,18 +2,18 @@
 import extra/tui { Frame, Style }
 import ./approach { Approach }
 import ./game { Game }
-import ./keeper { Keeper, memory_size }
+import ./keeper { Notebook, memory_size }
 import ./styles
 import ./words
 
 const left = 58
 const top = 2
 
-pub fn draw_memory(edit frame: Frame, rival: Keeper) {
+pub fn draw_memory(edit frame: Frame, memory: Notebook) {
   frame.put(left, top, "HE REMEMBERS", styles.title)
   frame.put(left, top + 1, "run   fake ending", styles.muted)
   for at in 0..memory_size {
-    match rival.memory.get(at) {
+    match memory.get(at) {
       some(past) => {
         text = line(past.situation.approach, words.zone(past.ending))
         frame.put(left, top + 2 + at, text, Style {})

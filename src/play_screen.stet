@@ -16,7 +16,7 @@ const message_row = 21
 pub fn draw(edit frame: Frame, state: App, now: Duration) {
   known = state.known_game(now)
   draw_score(edit frame, known)
-  notebook.draw_memory(edit frame, known.keeper)
+  notebook.draw_memory(edit frame, known.keeper.memory)
 
   if state.screen is :replay(replay) {
     // This is from before the shot went into his notebook, so its own fake can't make it stale.
