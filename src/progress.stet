@@ -69,7 +69,7 @@ pub fn Progress.hardest_open(self) -> Rival {
     if @is_open(other) { Int(other) <= Int(result) }
   }
 
-  if @is_open(:professor) { :professor } else if @is_open(:cat) { :cat } else { :rookie }
+  Rival.all.last_where(other => @is_open(other)) else Rival.all[0]
 }
 
 pub fn Progress.opened_since(self, was: Progress) -> Rival? {
@@ -78,12 +78,12 @@ pub fn Progress.opened_since(self, was: Progress) -> Rival? {
 
 // Returns the nearest open keeper who's easier than `chosen`, or `chosen` if there's none.
 pub fn Progress.easier_than(self, chosen: Rival) -> Rival {
-  if chosen is :professor and @is_open(:cat) { :cat } else { :rookie }
+  Rival.all.last_where(other => Int(other) < Int(chosen) and @is_open(other)) else chosen
 }
 
 // Returns the nearest open keeper who's harder than `chosen`, or `chosen` if there's none.
 pub fn Progress.harder_than(self, chosen: Rival) -> Rival {
-  if chosen is :rookie and @is_open(:cat) { :cat } else { @hardest_open() }
+  Rival.all.first_where(other => Int(other) > Int(chosen) and @is_open(other)) else chosen
 }
 
 // The game's score is the best against its keeper unless there was a better one, the other bests

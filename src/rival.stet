@@ -1,4 +1,5 @@
-// The keepers that there are to beat, from the easiest to the hardest, and how they differ.
+// The keepers that there are to beat, from the easiest to the hardest, and how they differ. The
+// order of these rows is the ladder's.
 
 pub table Rival | title: Str      | punishes_ragged: Bool | punishes_stale: Bool | scouts: Bool {
   rookie        | "The Rookie"    | false                 | false                | false
@@ -7,8 +8,4 @@ pub table Rival | title: Str      | punishes_ragged: Bool | punishes_stale: Bool
 }
 
 // The keeper who has to be beaten to open this one.
-pub table Rival.previous(self) -> Rival? {
-  :rookie    => none
-  :cat       => :rookie
-  :professor => :cat
-}
+pub fn Rival.previous(self) -> Rival? { Rival.all.get(Int(self) - 1) }
