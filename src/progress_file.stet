@@ -6,7 +6,8 @@ import ./progress { Progress }
 // A record takes under 2 KB, so a file that's larger than this is something else.
 const max_bytes = 1 << 20
 
-// The screen is frozen while a save waits for another window's.
+// How long a save waits for another window's to end, while the screen is frozen. This doesn't limit
+// the writing and syncing that follow, which take as long as the disk does.
 const longest_wait = 3s
 
 // Returns none if the file is missing or empty.
@@ -17,7 +18,8 @@ pub fn load(path: Path) -> Progress? {
 // Saves this record's notebook, and each of its bests that beats the file's. If the file holds
 // something other than a record, this fails and leaves it alone.
 pub fn save(path: Path, latest: Progress) {
-  // The game is over, so a signal that's stopping the program mustn't cancel this.
+  // The game is over, so a signal that's stopping the program mustn't cancel this. As a cleanup,
+  // it may go on for 5 s after the signal.
   as_cleanup(() => io.update(path, max_bytes, longest_wait, had => updated(had else [], latest)))
 }
 
