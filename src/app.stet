@@ -1,4 +1,6 @@
 // Which screen is showing, and what each button does there.
+part app_spec, never_peeks
+
 import ./attempt { Attempt, Move }
 import ./game { Game, PastAttempt }
 import ./goal { Direction, Side }
@@ -184,139 +186,4 @@ pub fn Replay.is_decided(self, now: Duration) -> Bool {
 
 pub fn Replay.can_be_dismissed(self, now: Duration) -> Bool {
   now - @started >= @frozen_for + shortest_replay
-}
-
-// What a button has to do. This is in terms of buttons and not moves, so that it judges `move_for`.
-pub spec fn App.follows_press(self, was: App, button: Button, now: Duration) -> Bool {
-  match was.screen {
-    :playing => @follows_press_in_play(was, button, now)
-    :intro if button is :action =>
-      @game == was.game and @screen == :ladder(was.progress.hardest_open())
-    :ladder(chosen) if button is :action =>
-      @game == Game.new(chosen, was.progress.notebook) and @screen is :playing
-    :ladder(_) if button is :up | :down => @game == was.game and @screen is :ladder(_)
-    :replay(replay) if button is :action and now - replay.started >= replay.frozen_for + 900ms =>
-      @game == was.game and @screen is :playing | :report
-    else => self == was
-  }
-}
-
-pub spec fn App.follows_press_in_play(self, was: App, button: Button, now: Duration) -> Bool {
-  before = was.game.current
-  outcome = @game.history.last()?.outcome
-
-  if before.has_landed(now) {
-    @has_just_ended(was, now) and outcome == :cancelled(:landed)
-  } else if before.jump is none
-      and before.steps_taken() == 3
-      and (step_of(button) is not none or stutters(button, before)) {
-    @has_just_ended(was, now) and outcome == :cancelled(:fourth_step)
-  } else if before.is_in_air(now) and button is :action {
-    @has_just_ended(was, now)
-      and outcome is some(:thrown(shot))
-      and shot.aim == before.aim
-      and shot.dive == was.game.keeper.choose_dive(before.approach, before.is_ragged())
-  } else {
-    @screen is :playing
-      and @game.history == was.game.history
-      and @game.keeper == was.game.keeper
-      and carries_on(before, button, now, @game.current)
-  }
-}
-
-// Exactly one attempt has ended since `was`. Its result is on show, and the next starts afresh.
-pub spec fn App.has_just_ended(self, was: App, now: Duration) -> Bool {
-  @screen is :replay(replay)
-    and replay.started == now
-    and replay.frozen_for == 0s
-    and replay.before == was.game
-    and replay.attempt.approach == was.game.current.approach
-    and @game.history == was.game.history + [replay.attempt]
-    and @game.current == Attempt.new()
-}
-
-// On the ground ↓ stutters if it may, each other arrow is a step, and Space jumps once there's been
-// one. In the air only the first fake shows, and nothing puts off the landing.
-pub spec fn carries_on(before: Attempt, button: Button, now: Duration, after: Attempt) -> Bool {
-  if before.jump is none and button is :down {
-    if before.can_stutter() { after.follows_stutter(before, now) } else { after == before }
-  } else if before.jump is none {
-    steps = before.approach.steps
-    after.approach.steps == (if step_of(button) is some(side) { steps + [side] } else { steps })
-      and after.has_stuttered() == before.has_stuttered()
-      and after.approach.fake == before.approach.fake
-      and (after.jump is not none) == (button is :action and steps.size > 0)
-      and (if after.jump is some(jump) { jump.is_fair_from(now) } else { true })
-  } else {
-    fake: Direction? = if button is :fake(direction) { direction } else { none }
-    after.approach.steps == before.approach.steps
-      and after.approach.fake == (before.approach.fake else fake)
-      and after.jump == before.jump
-  }
-}
-
-pub spec fn step_of(button: Button) -> Side? {
-  match button {
-    :left => :left
-    :up => :middle
-    :right => :right
-    :down | :action | :fake(_) | :spin(_) => none
-  }
-}
-
-pub spec fn stutters(button: Button, current: Attempt) -> Bool {
-  button is :down and current.can_stutter()
-}
-
-// Nothing calls this. It proves that the keeper can't tell two attackers apart by how they aim and
-// spin: after a frame and a button each, they still look alike, or both have met the same dive. The
-// buttons may differ if both only aim or spin, and the aims may differ to begin with.
-pub fn never_peeks(
-  edit one: App,
-  edit other: App,
-  buttons: (Button, Button),
-  frame_at: Duration,
-  pressed_at: Duration,
-) -> ProofOnly<Bool> {
-  proved require look_alike(one, other)
-  proved require buttons.0 == buttons.1
-    or (only_aims(buttons.0, one.game.current) and only_aims(buttons.1, one.game.current))
-  claim result
-
-  one.tick(frame_at)
-  other.tick(frame_at)
-  if one.screen is :playing and other.screen is :playing {
-    one.press(buttons.0, pressed_at)
-    other.press(buttons.1, pressed_at)
-  }
-
-  proof_only(look_alike(one, other) or met_the_same_end(one, other))
-}
-
-// Both are in play, against the same keeper, and their attempts differ at most in the aim.
-pub spec fn look_alike(one: App, other: App) -> Bool {
-  mine = one.game.current
-  theirs = other.game.current
-  one.screen is :playing
-    and other.screen is :playing
-    and one.game.keeper == other.game.keeper
-    and mine.approach == theirs.approach
-    and mine.timings == theirs.timings
-    and mine.last_step_at == theirs.last_step_at
-    and mine.jump == theirs.jump
-}
-
-pub spec fn only_aims(button: Button, current: Attempt) -> Bool {
-  if stutters(button, current) { return false }
-  button is :down | :spin(_) or (button is :left | :right | :up and current.jump is not none)
-}
-
-pub spec fn met_the_same_end(one: App, other: App) -> Bool {
-  one.screen is :replay(mine)
-    and other.screen is :replay(theirs)
-    and match (mine.attempt.outcome, theirs.attempt.outcome) {
-      (:thrown(my_shot), :thrown(their_shot)) => my_shot.dive == their_shot.dive
-      (:cancelled(my_foul), :cancelled(their_foul)) => my_foul == their_foul
-      else => false
-    }
 }
