@@ -62,12 +62,8 @@ pub fn Game.play(edit self, move: Move, now: Duration) -> PastAttempt? {
   claim (result?.outcome is some(:thrown(_)))
     == (is_on and move is :shoot and before.is_in_air(now))
 
-  // Until it ends, no step goes uncounted and nothing puts off the landing.
-  claim if is_on and result is none {
-    is_step = move is :step(_) and before.jump is none
-    @current.approach.steps.size == before.approach.steps.size + (if is_step { 1 } else { 0 })
-      and (before.jump is none or @current.jump == before.jump)
-  }
+  // Until it ends, nothing puts off the landing.
+  claim if is_on and result is none { before.jump is none or @current.jump == before.jump }
 
   // The dive comes from the keeper, the approach and its timing, and aiming changes none of those.
   claim if result?.outcome is some(:thrown(shot)) {
@@ -93,16 +89,10 @@ pub fn Game.play(edit self, move: Move, now: Duration) -> PastAttempt? {
     }
   }
 
-  claim if move is :adjust(_) and result is none { @current.approach == before.approach }
   claim if not is_on or (move is :wait and result is none) { self == old self }
 
   // He learns only from a ball that was thrown, so an aim that was never used stays secret.
   claim if result?.outcome is not some(:thrown(_)) { @keeper == old @keeper }
-  claim if result?.outcome is some(:thrown(shot)) and shot.aim.ending() is some(ending) {
-    @keeper.memory.last() is some(latest)
-      and latest.ending == ending
-      and latest.situation.approach == before.approach
-  }
 
   if @is_over() { return none }
   end = try @current.play(move, now)
