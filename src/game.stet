@@ -1,7 +1,10 @@
 // A game of twenty attempts against one keeper.
+part game_spec
+
 import ./aim { Aim }
 import ./approach { Approach }
 import ./attempt { Attempt, End, Foul, Move }
+import ./goal { Direction }
 import ./habit { Sighting, Situation }
 import ./keeper { Dive, Keeper, Notebook }
 import ./rival { Rival }
@@ -49,50 +52,19 @@ pub fn Game.goals(self) -> Size { @history.count(attempt => attempt.is_goal()) }
 
 // Returns the attempt, if this move ended it.
 pub fn Game.play(edit self, move: Move, now: Duration) -> PastAttempt? {
-  spec before = old @current
   spec is_on = (old @history).size < 20
 
   // An attempt that ends is counted once, earlier ones never change, and the next starts afresh.
   claim @history == if result is some(attempt) { old @history + [attempt] } else { old @history }
-  claim if result is not none { @current == Attempt.new() }
+  claim if result is some(attempt) { attempt.is_true_of(old self) and @current == Attempt.new() }
 
-  // These are the only ways for it to end, and each always ends it.
-  claim (result?.outcome == :cancelled(:fourth_step)) == (is_on and before.is_fourth_step(move))
-  claim (result?.outcome == :cancelled(:landed)) == (is_on and before.has_landed(now))
-  claim (result?.outcome is some(:thrown(_)))
-    == (is_on and move is :shoot and before.is_in_air(now))
-
-  // Until it ends, nothing puts off the landing.
-  claim if is_on and result is none { before.jump is none or @current.jump == before.jump }
-
-  // The dive comes from the keeper, the approach and its timing, and aiming changes none of those.
-  claim if result?.outcome is some(:thrown(shot)) {
-    shot.aim == before.aim
-      and shot.dive == (old @keeper).choose_dive(before.approach, before.is_ragged())
-  }
-
-  claim @keeper.rival == old @keeper.rival and @scouted == old @scouted
-
-  // The approach holds the steps and the fake that were made, and nothing else gets into it.
-  claim if result is some(attempt) { attempt.approach == before.approach }
-  claim if is_on and result is none {
-    @current.approach.steps == match move {
-      :step(side) if before.jump is none => before.approach.steps + [side]
-      else => before.approach.steps
-    }
-  }
-
-  claim if is_on and result is none {
-    @current.approach.fake == match move {
-      :fake(direction) if before.can_fake(now) => direction
-      else => before.approach.fake
-    }
-  }
-
+  claim if is_on { ends_by_the_rules(old @current, move, now, result) } else { result is none }
+  claim if is_on and result is none { goes_on(old @current, move, now, @current) }
   claim if not is_on or (move is :wait and result is none) { self == old self }
 
   // He learns only from a ball that was thrown, so an aim that was never used stays secret.
   claim if result?.outcome is not some(:thrown(_)) { @keeper == old @keeper }
+  claim @keeper.rival == old @keeper.rival and @scouted == old @scouted
 
   if @is_over() { return none }
   end = try @current.play(move, now)
@@ -143,15 +115,4 @@ pub fn PastAttempt.is_goal(self) -> Bool {
   claim if @outcome is :thrown(shot) { result == (shot.verdict() is :goal) }
 
   @outcome is :thrown(shot) and shot.verdict() is :goal
-}
-
-// The scouted shots, and then each ball that crossed the line, with its approach and where the one
-// before it went.
-pub spec fn shots_on_target(scouted: [Sighting], history: [PastAttempt]) -> [Sighting] {
-  latest = history.last() else return scouted
-  earlier = shots_on_target(scouted, history[..history.size - 1])
-  :thrown(shot) = latest.outcome else return earlier
-  ending = shot.aim.ending() else return earlier
-  situation = Situation { approach: latest.approach, previous: earlier.last()?.ending }
-  earlier + [Sighting { situation, ending }]
 }
