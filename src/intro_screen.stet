@@ -2,7 +2,7 @@
 import extra/tui { Frame, Style }
 import ./game { attempts_per_game }
 import ./keeper { memory_size }
-import ./play_screen
+import ./layout
 import ./styles
 
 // A move, its keys and what it does. The blank row parts the ground from the air.
@@ -19,7 +19,7 @@ const moves: List<(Text, Text, Text)> = [
 ]
 
 pub fn draw(edit frame: Frame) {
-  frame.put(1, 0, "THE KEEPER REMEMBERS", styles.title)
+  layout.draw_title(edit frame)
   frame.put(1, 2, "You have {attempts_per_game} shots at a handball goal.", styles.strong)
   for at, (move, keys, effect) in moves {
     frame.put(3, 4 + at, move, styles.strong)
@@ -37,5 +37,5 @@ pub fn draw(edit frame: Frame) {
   }
 
   frame.put(1, 20, "Teach him a habit, and then break it.", styles.good)
-  play_screen.draw_keys(edit frame, [("Space", "start")])
+  layout.draw_keys(edit frame, [("Space", "start")])
 }

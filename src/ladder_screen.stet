@@ -1,13 +1,13 @@
 // The three keepers, with the rules of each and the best score against him.
 import extra/tui { Frame, Run, Style }
 import ./keeper { stale_count }
-import ./play_screen
+import ./layout
 import ./progress { Progress, goals_to_open }
 import ./rival { Rival }
 import ./styles
 
 pub fn draw(edit frame: Frame, progress: Progress, chosen: Rival) {
-  frame.put(1, 0, "THE KEEPER REMEMBERS", styles.title)
+  layout.draw_title(edit frame)
   frame.put(1, 2, "Choose a keeper. {goals_to_open} goals open the next keeper.", styles.strong)
   for at, rung in Rival.all {
     top = 4 + 4 * at
@@ -20,7 +20,7 @@ pub fn draw(edit frame: Frame, progress: Progress, chosen: Rival) {
     }
   }
 
-  play_screen.draw_keys(edit frame, [("↑ ↓", "choose"), ("Space", "play")])
+  layout.draw_keys(edit frame, [("↑ ↓", "choose"), ("Space", "play")])
 }
 
 fn standing(progress: Progress, against: Rival) -> Run {

@@ -3,22 +3,22 @@ import extra/tui { Frame, Style }
 import ./approach { Approach }
 import ./game { Game }
 import ./keeper { Notebook, memory_size }
+import ./layout { panel_left }
 import ./styles
 import ./words
 
-const left = 58
 const top = 2
 
 pub fn draw_memory(edit frame: Frame, memory: Notebook) {
-  frame.put(left, top, "HE REMEMBERS", styles.title)
-  frame.put(left, top + 1, "run   fake ending", styles.muted)
+  frame.put(panel_left, top, "HE REMEMBERS", styles.title)
+  frame.put(panel_left, top + 1, "run   fake ending", styles.muted)
   for at in 0..memory_size {
     match memory.get(at) {
       some(past) => {
         text = line(past.situation.approach, words.zone(past.ending))
-        frame.put(left, top + 2 + at, text, Style {})
+        frame.put(panel_left, top + 2 + at, text, Style {})
       }
-      none => frame.put(left, top + 2 + at, "·", styles.muted)
+      none => frame.put(panel_left, top + 2 + at, "·", styles.muted)
     }
   }
 }
@@ -26,15 +26,15 @@ pub fn draw_memory(edit frame: Frame, memory: Notebook) {
 // Shows the attempt that's under way in this game.
 pub fn draw_sight(edit frame: Frame, played: Game) {
   seen = played.current.approach
-  frame.put(left, top + memory_size + 3, "HE SEES NOW", styles.title)
-  frame.put(left, top + memory_size + 4, line(seen, "?"), styles.strong)
+  frame.put(panel_left, top + memory_size + 3, "HE SEES NOW", styles.title)
+  frame.put(panel_left, top + memory_size + 4, line(seen, "?"), styles.strong)
 
   flaws = played.keeper.flaws(seen, played.current.is_ragged())
   var warnings = List<Text>()
   if flaws.is_ragged { warnings.push("Ragged run") }
   if flaws.is_stale { warnings.push("Stale fake") }
   for at, warning in warnings {
-    frame.put(left, top + memory_size + 5 + at, warning, styles.warning)
+    frame.put(panel_left, top + memory_size + 5 + at, warning, styles.warning)
   }
 }
 

@@ -4,10 +4,11 @@ import extra/tui { Frame, Run, Style }
 import ./app { App, Replay }
 import ./approach
 import ./attempt { Attempt }
-import ./game { Game, PastAttempt, attempts_per_game }
+import ./layout
 import ./meter
 import ./notebook
 import ./scene
+import ./score
 import ./styles
 import ./words
 
@@ -15,7 +16,7 @@ const message_row = 21
 
 pub fn draw(edit frame: Frame, state: App, now: Duration) {
   known = state.known_game(now)
-  draw_score(edit frame, known)
+  score.draw(edit frame, known)
   notebook.draw_memory(edit frame, known.keeper.memory)
 
   if state.screen is :replay(replay) {
@@ -32,31 +33,10 @@ pub fn draw(edit frame: Frame, state: App, now: Duration) {
   }
 }
 
-// This takes two rows, of which the second has only the keeper's name, beside the court.
-pub fn draw_score(edit frame: Frame, played: Game) {
-  frame.put(1, 0, "THE KEEPER REMEMBERS", styles.title)
-  for at in 0..attempts_per_game {
-    mark = played.history.get(at).map(attempt => score_mark(attempt))
-    frame.put_row(27 + at + at / 5, 0, [mark else Run { text: "·", style: styles.muted }])
-  }
-
-  frame.put(58, 0, "Goals {played.goals()}", styles.good)
-  frame.put(68, 0, "{attempts_per_game - played.history.size} to go", Style {})
-  frame.put(58, 1, played.keeper.rival.title, styles.name_of(played.keeper.rival))
-}
-
-fn score_mark(attempt: PastAttempt) -> Run {
-  match attempt.outcome {
-    _ if attempt.is_goal() => Run { text: "●", style: styles.good }
-    :thrown(shot) if shot.verdict() is :saved => Run { text: "x", style: styles.bad }
-    else => Run { text: "-", style: styles.warning }
-  }
-}
-
 fn draw_prompt(edit frame: Frame, current: Attempt) {
   if current.jump is not none {
     frame.put(1, message_row, "In the air! Shoot before you land.", styles.strong)
-    return draw_keys(edit frame, [
+    return layout.draw_keys(edit frame, [
       ("Arrows", "aim"),
       ("D F", "fake"),
       ("C V", "spin"),
@@ -66,7 +46,7 @@ fn draw_prompt(edit frame: Frame, current: Attempt) {
 
   if current.steps_taken() == approach.max_steps {
     frame.put(1, message_row, "Now jump, on the green!", styles.strong)
-    return draw_keys(edit frame, [("Space", "jump")])
+    return layout.draw_keys(edit frame, [("Space", "jump")])
   }
 
   prompt = if current.has_started() {
@@ -76,28 +56,17 @@ fn draw_prompt(edit frame: Frame, current: Attempt) {
   }
 
   frame.put(1, message_row, prompt, styles.strong)
-  draw_keys(edit frame, [("← ↑ →", "step"), ("↓", "stutter"), ("Space", "jump")])
+  layout.draw_keys(edit frame, [("← ↑ →", "step"), ("↓", "stutter"), ("Space", "jump")])
 }
 
 fn draw_result(edit frame: Frame, replay: Replay, now: Duration) {
   if replay.is_decided(now) {
     frame.put_row(1, message_row, [
-      Run { text: words.headline(replay.attempt), style: score_mark(replay.attempt).style },
+      Run { text: words.headline(replay.attempt), style: score.mark_for(replay.attempt).style },
       Run { text: " {words.what_happened(replay.attempt)}" },
     ])
     frame.put(1, message_row + 1, words.why(replay.attempt), Style {})
   }
 
-  if replay.can_be_dismissed(now) { draw_keys(edit frame, [("Space", "go on")]) }
-}
-
-// Lists these keys and what they do on the last row, and then the key that quits.
-pub fn draw_keys(edit frame: Frame, keys: [(Str, Str)]) {
-  var runs = List<Run>()
-  for (key, purpose) in keys + [("Q", "quit")] {
-    runs.push(Run { text: key, style: styles.title })
-    runs.push(Run { text: " {purpose}   ", style: styles.muted })
-  }
-
-  frame.put_row(1, frame.rows - 1, runs)
+  if replay.can_be_dismissed(now) { layout.draw_keys(edit frame, [("Space", "go on")]) }
 }

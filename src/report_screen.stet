@@ -2,14 +2,15 @@
 import extra/term_ui as ui
 import extra/tui { Run }
 import ./game { Game, PastAttempt, attempts_per_game }
-import ./play_screen
+import ./layout
 import ./report { Loss }
 import ./rival { Rival }
+import ./score
 import ./styles
 import ./words
 
 pub fn show(played: Game, opened: Rival? = none, is_unsaved: Bool = false) {
-  ui.canvas(height: :fixed(2), (edit frame) => play_screen.draw_score(edit frame, played))
+  ui.canvas(height: :fixed(2), (edit frame) => score.draw(edit frame, played))
   ui.column(height: :fill, gap: 1, padding: (1, 0), () => {
     ui.styled_text([
       Run {
@@ -27,7 +28,7 @@ pub fn show(played: Game, opened: Rival? = none, is_unsaved: Bool = false) {
   })
 
   ui.canvas(height: :fixed(2), (edit frame) => {
-    play_screen.draw_keys(edit frame, [("Enter", "choose a keeper"), ("↑ ↓", "scroll")])
+    layout.draw_keys(edit frame, [("Enter", "choose a keeper"), ("↑ ↓", "scroll")])
   })
 }
 
