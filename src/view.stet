@@ -1,4 +1,11 @@
 // The keys, and which screen to draw.
+//
+// Which keys go where:
+// - Q quits, in `show`, whatever the screen and the window's size. No other key reaches a window
+//   that's too small, apart from the library's own, such as Ctrl-C.
+// - Until the report, `take_key` turns the arrows, Space, D, F, C and V into buttons for App.
+// - On the report, `take_report_key` has ↑, ↓ and Enter. It leaves Home, End, Page Up and Page Down
+//   to the scrolling widget, which knows how long a page and the report are.
 import extra/term_ui as ui
 import extra/tui
 import ./app { App, Button }
@@ -37,31 +44,18 @@ fn show_screen(edit state: App, now: Duration) {
     (old state.game.history).size == 20 and old state.screen is :report
   }
 
+  is_on_report = state.screen is :report
+  intercept_whole_keys(event => {
+    if is_on_report { take_report_key(edit state, event) } else { take_key(edit state, event, now) }
+  })
+
   match state.screen {
-    :intro => {
-      take_buttons(edit state, now)
-      ui.canvas((edit frame) => intro_screen.draw(edit frame))
-    }
-    :ladder(chosen) => {
-      take_buttons(edit state, now)
+    :intro => ui.canvas((edit frame) => intro_screen.draw(edit frame))
+    :ladder(chosen) =>
       ui.canvas((edit frame) => ladder_screen.draw(edit frame, state.progress, chosen))
-    }
-    :playing | :replay(_) => {
-      take_buttons(edit state, now)
-      ui.canvas((edit frame) => play_screen.draw(edit frame, state, now))
-    }
-    :report => {
-      intercept_whole_keys(event => scroll_report(event))
-      report_screen.show(state.game, state.opened, is_unsaved: state.saving is :failed)
-
-      // This isn't Space, which a player who's hurrying through results would press once too often.
-      if ui.is_pressed(:enter) { state = state.back_at_ladder() }
-    }
+    :playing | :replay(_) => ui.canvas((edit frame) => play_screen.draw(edit frame, state, now))
+    :report => report_screen.show(state.game, state.opened, is_unsaved: state.saving is :failed)
   }
-}
-
-fn take_buttons(edit state: App, now: Duration) {
-  intercept_whole_keys(event => take_key(edit state, event, now))
 }
 
 // Like `ui.intercept_keys`, but a key whose bytes arrived apart is put back together.
@@ -91,12 +85,15 @@ fn take_key(edit state: App, event: tui.Event, now: Duration) -> Bool {
   true
 }
 
-// Returns false, and leaves the event to others, unless it's ↑ or ↓.
-fn scroll_report(event: tui.Event) -> Bool {
+// Returns false, and leaves the event to others, unless it's ↑, ↓ or Enter.
+fn take_report_key(edit state: App, event: tui.Event) -> Bool {
   :key(key, mods) = event else return false
   match button_for(key, mods) {
     some(:up) => report_screen.scroll_by(-1)
     some(:down) => report_screen.scroll_by(1)
+
+    // This isn't Space, which a player who's hurrying through results would press once too often.
+    none if key is :enter and mods is :plain => state = state.back_at_ladder()
     else => return false
   }
 

@@ -28,6 +28,13 @@ test "after twenty attempts the report shows the goals and the habits, until Ent
   expect player.press(" ").contains("20 to go") and player.state.game == Game.new(:rookie)
 }
 
+test "Enter with Shift, Alt or Ctrl doesn't leave the report" {
+  var player = Player.in_game()
+  _ = player.give_up()
+  for mods in [2, 3, 5] { expect player.press("\x1b[13;{mods}u").contains("FULL TIME") }
+  expect player.press("\x1b[13u").contains("Choose a keeper")
+}
+
 test "the report rates the score" {
   (shots, goals, rating) = each(
     (5, 4, "He'll sleep well tonight."),
