@@ -39,8 +39,7 @@
 - The report says that a keeper is now open if this game scored 14 or more against the one before, and he was locked when it began.
 
 ### The keys
-- A key counts from when the game reads its last byte. An arrow, Space, D, F, C or V whose bytes arrive apart is still that key, with or without Shift. With Ctrl or Alt, each of them does nothing on any screen.
-- rxvt sends an arrow with Alt as Esc and then the arrow, so if its bytes arrive apart it counts as the plain arrow.
+- A key counts from when the game reads its last byte. An arrow, Space, D, F, C or V whose bytes arrive apart is still that key, with or without Shift. With Ctrl or Alt, those letters do nothing.
 - Ctrl-Z stops the game's clock, even in the air.
 
 ### The record

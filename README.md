@@ -1,23 +1,34 @@
 # The Keeper Remembers
 
-A handball game for the terminal. You have twenty shots against a goalkeeper who counts how your last eight shots on target ended, and dives for the ending that usually follows what he sees you doing. Teach him a habit, and then break it. At full time you see your goals, and the habits that gave the other shots away. A star marks a shot where he had your side, and stretched to the other height.
+This is a handball game for the terminal. You have twenty shots against a goalkeeper who counts how your last eight shots on target ended, and dives for the ending that usually follows what he sees you doing. To beat him, teach him a habit and then break it.
+
+## Start the game
+Run these from the project's folder, in a terminal of at least 80 columns by 24 rows.
 
     stet build
-    tmp/main [--record FILE]
+    tmp/main
 
-There's a ladder of three keepers, and 14 goals against one open the next.
-1. **The Rookie** is beaten sideways by any fake, and up or down by any spin.
-2. **The Cat** punishes a *ragged* run: one with fewer than three steps, or with a step or jump marked early or late. After one, he reaches as if you'd used neither fake nor spin.
-3. **The Professor** does that too, and isn't thrown by a *stale* fake: one to a side that's already in his notebook three times. He starts with the notebook that your last finished game ended with.
+Press Q at any time to quit. To practice without changing your usual record of best scores, name another file for it.
 
-Your best against each, and that notebook, are saved as a game's twentieth attempt ends. They're in .keeper-remembers in your home folder, or in the file that `--record` names. If that holds something else, the game says so and doesn't start. Delete the file to start afresh.
+    tmp/main --record tmp/practice.json
 
-The game is frozen while it saves, and can't tell when in that time a key was pressed. So on the twentieth result, Space is ignored until 900 ms after the save ends.
+## Your first attempt
+Read this through first, since a jump lasts only a second or two. The game opens on a list of the moves.
 
-If a finished game couldn't be saved, there's one more try when the program ends, by Q, Ctrl-C, a hangup or SIGTERM. If that fails too, a line on standard error says why, and Q exits with 1. There's no last try if the terminal or the disk is stuck for 10 seconds after a signal, which then ends the program outright.
+| Press | What the screen then says |
+|-|-|
+| Space | It says "Choose a keeper.", and the Rookie is chosen. |
+| Space | The court appears, above "Take your first step when you're ready." |
+| ↑ | A marker sets off along the bar, above "Step again as the marker crosses the green." |
+| ↑ and ↑, each half a second after the last | It says "Now jump, on the green!" |
+| Space, half a second later | It says "In the air! Shoot before you land." |
+| D | You fake to the left, and a ← joins your three steps under HE SEES NOW. |
+| → | Your aim moves to the top right of the goal, which he can't see. |
+| Space | It says "GOAL! You went high right. He went high left." |
 
-It needs a window of at least 80 by 24, and looks best with 256 colors. On a very slow link, keys are read late, and a shot can be called a landing. If the link stalls for over a second in the middle of an arrow with Shift, Ctrl or Alt, its last letter can be read as a key of its own, such as a fake.
+If it says "LANDED WITH THE BALL!", you came down before you shot. Either way, press Space for the next attempt. Try that goal a second time, and it says "SAVED! You went high right, and so did he." The line below gives his reason: "His read: given the choice, you go high right (1 of 1)."
 
+## How to play
 | When | Keys | What they do |
 |-|-|-|
 | On the ladder | ↑ ↓ | Choose among the open keepers. |
@@ -30,15 +41,39 @@ It needs a window of at least 80 by 24, and looks best with 256 colors. On a ver
 | | C, V | Spin the bounce left or right, which also gets it under a high dive. |
 | | Space | Shoot. |
 | After a shot | Space | Go on. |
-| At full time | ↑ ↓ | Scroll the report, with or without Shift. |
+| At full time | ↑ ↓ | Scroll the report. Page Up, Page Down, Home and End work too. |
 | | Enter | Go back to the ladder. |
 | Any time | Q | Quit. |
 
-If you've lost the beat, a *stutter* step on the spot starts it again. It's never early or late, and it's one of your three steps, so it can save a run from being ragged, though it doesn't mend an early or late step. Its price is that it earns no time in the air. You have one in each attempt, between your first step and your jump. The keeper doesn't notice it, so to him ← ↓ → is the run ← →.
+You can keep Shift held, since the arrows, Space and the letters work the same with it on every screen. With Ctrl or Alt, an arrow or Space does nothing.
 
-You can keep Shift held through an attempt, since the arrows, Space and the letters work the same with it. With Ctrl or Alt, an arrow or Space does nothing.
+He sees your steps and your fake, and afterwards where the ball crossed the line. He never sees your aim or your spin. The panel beside the court shows his *notebook*, which is the shots that he remembers.
 
-A fourth step, or landing with the ball, cancels the shot and costs an attempt. A stutter counts toward the four, so ↑ ↑ ↑ ↓ and ↑ ↓ ↑ ↑ are fouls. He sees your steps and your fake, but never your aim or your spin.
+A fourth step, or landing with the ball, cancels the shot and costs an attempt.
+
+If you've lost the beat, a *stutter* step on the spot starts it again. You have one in each attempt, between your first step and your jump. It's never early or late, but it earns no time in the air, and it doesn't mend an early or late step. It's one of your three steps, so ↑ ↑ ↑ ↓ and ↑ ↓ ↑ ↑ are fouls. The keeper doesn't notice it, so to him ← ↓ → is the run ← →.
+
+At full time, a report shows your goals and the habits that gave the other shots away. A star marks a shot where he had your side, and stretched to the other height.
+
+### The three keepers
+The keepers form a ladder, and 14 goals against one open the next.
+1. **The Rookie** is beaten sideways by any fake, and up or down by any spin.
+2. **The Cat** punishes a *ragged* run, which is one with fewer than three steps, or with a step or jump marked early or late. After one, he reaches as if you'd used neither fake nor spin.
+3. **The Professor** does that too, and isn't thrown by a *stale* fake, which is one to a side that's already in his notebook three times. He starts with the notebook that your last finished game ended with, whoever that was against.
+
+### Your record
+Your *record* is your best score against each keeper, and that last notebook. It's saved as a game's twentieth attempt ends, even if you quit before the report. It's kept in .keeper-remembers in your home folder, or in the file that `--record` names. If that file holds something else, the game says so and doesn't start. Delete the file to start afresh.
+
+If a finished game couldn't be saved, there's one more try when the program ends, by Q, Ctrl-C, a hangup or SIGTERM. If that fails too, a line on standard error says why, and Q exits with 1.
+
+## Limits
+- The game needs a window of at least 80 by 24, and looks best with 256 colors. A smaller window takes no moves, but it doesn't pause the game.
+- On a very slow link, keys are read late. That can mark a step on the beat as late, and a shot can be called a landing.
+- If a link stalls for over a second after three or more bytes of a key with Shift, Ctrl or Alt, those are dropped and the rest is read as typing. So an arrow's last letter can count as a fake.
+- rxvt's Alt+arrow counts as the plain arrow if its bytes arrive apart.
+- Shift+Enter doesn't leave the report on a terminal that reports it.
+- The game is frozen while it saves, and can't tell when in that time a key was pressed. So on the twentieth result, Space is ignored until 900 ms after the save ends, whether or not it worked.
+- If the terminal or the disk is stuck for 10 seconds after a signal, the program is ended outright, with no last try at saving.
 
 ## What's proved
 These hold for any keys at any times. Several depend on your *marks*: early, good, perfect or late. Which mark a step or a jump earns is only tested, and so is that a stutter restarts the beat.
@@ -64,20 +99,31 @@ They begin where one key reaches `take_key` in src/view.stet, or one frame reach
 What counts as the same cue is defined by `Situation.shows`. The keeper's list of cues is proved to agree with it, but that these are the cues in NOTES.md is only tested.
 
 ## What's only tested
-- That every key and frame is delivered with the right time, that a key whose bytes arrive apart is put back together, that a window that's too small takes no moves while a jump still comes down, how the keys move the aim, and how a run is timed. The whole view is compared with a plain referee (src/referee.tests), on generated input and over whole games.
-- The meaning of each cue, by examples and against a plain model of his whole read.
-- That a save that's due is made before the next key, and that the record survives a restart, two windows, a full disk, a crash and a power cut. These run on a simulated disk (src/windows.tests, src/progress_file.tests).
-- How ↑ and ↓ move on the ladder and scroll the report, and when the report says that a keeper is now open.
-- All that's drawn or put into words, including the ladder, the keys at the foot, the warnings, the shirts, that the attacker stays out of the goal mouth, the counts that he quotes, his notebook, the score, and the report's rows, their order, the stars on them and the line that explains a star. These have examples and generated input.
-- Starting, quitting and putting the terminal back. Each way out is tried with each of four reasons for a failed save, and signals also during a slow one. One script plays a whole game of the built program on a terminal, and checks that it was saved.
+- **Keys and the clock.** The whole view is compared with a plain referee (src/referee.tests), on generated input and over whole games. That and other tests check that every key and frame is delivered with the right time, how a run is timed and how the keys move the aim. They also check that a key whose bytes arrive apart is put back together, and that a window that's too small takes no moves while a jump still comes down.
+- **The cues.** What each one means is checked by examples, and against a plain model of his whole read.
+- **The record's file.** Tests on a simulated disk check that a save that's due is made before the next key, and that the record survives a restart, two windows, a full disk, a crash and a power cut (src/windows.tests, src/progress_file.tests).
+- **The ladder and the report.** Tests check how ↑ and ↓ move on the ladder, which keys scroll the report and leave it, and when it says that a keeper is now open.
+- **All that's drawn or put into words** is checked by examples and generated input. That includes the ladder, the keys at the foot, the warnings, the shirts, the counts that he quotes, his notebook, the score, and that the attacker stays out of the goal mouth. It also includes the report's rows, their order, the stars on them and the line that explains a star.
+- **Starting, quitting and putting the terminal back** are tested on a simulated machine. Each way out is tried with each of four reasons for a failed save, and signals are also sent during a slow one. One script plays a whole game of the built program on a terminal, and checks that it was saved.
 
 ## The code
+These commands prove the claims and run all the tests, and a change has to pass both. NOTES.md has the rules that must always hold.
+
+    stet prove --thorough
+    stet test --thorough --scripts
+
 | In src/ | What it has |
 |-|-|
 | goal, aim, approach, rhythm, attempt | One attempt, and what's visible or hidden in it |
 | habit, keeper, rival | Cues, counts and the dive, and how the three keepers differ |
 | game, report | Twenty attempts, and why each was lost |
-| progress, progress_file | Your record, which keepers it opens, and its file |
-| app, view, key_joiner, main | Which screen is showing, the keys and the terminal |
-| intro_screen, ladder_screen, play_screen, report_screen, meter, notebook, words, styles | The screens and their text |
+| progress, progress_file, saving | Your record and which keepers it opens, its file, and when that's read and saved |
+| app, view, key_joiner | Which screen is showing, and which keys go where |
+| main, signals | Starting up, the terminal and stopping |
+| game_spec, app_spec, never_peeks | The terms that the claims in game and app use, and the proof that he never peeks |
+| intro_screen, ladder_screen, play_screen, report_screen | The four screens |
+| layout, score, meter, notebook, words, styles | The parts of the screens, and their text |
 | picture, court, figure, scene | The drawing of the court |
+| view_tests/ | Tests that press keys and read the screen, with a file for each subject and their helpers in player.tests |
+| windows.tests | Tests that run the whole program on a simulated machine |
+| typing.tests, screen_text.tests, players.tests, goal.tests, referee.tests | What the tests share: keys, reading a screen, whole attempts, the zones and the referee |

@@ -3,6 +3,20 @@ import ../referee { Press }
 import ../typing { down, four_steps, left, right, up }
 import ./player { Player, clean_run, full_foot, key_for }
 
+test "the first attempt in README.md goes as it says" {
+  var player = Player.at_intro()
+  expect player.press(" ").contains("Choose a keeper.") and player.screen().contains("> The Rookie")
+  expect player.press(" ").contains("Take your first step when you're ready.")
+  expect player.press(up).contains("Step again as the marker crosses the green.")
+  player.run([(up, 500ms), (up, 500ms)])
+  expect player.screen().contains("Now jump, on the green!")
+  player.run([(" ", 500ms)])
+  expect player.press("D").contains("In the air! Shoot before you land.")
+  expect player.sight() == "↑ ↑ ↑  ←   ?"
+  expect player.press("{right} ", wait: 1s)
+    .contains("GOAL! You went high right. He went high left.")
+}
+
 test "the marker is in the middle of the track on the beat, and each press is graded" {
   var player = Player.in_game()
   expect player.press(up, wait: 500ms).contains("░▒▒▒▒█▒▒▒▒░")
@@ -82,7 +96,7 @@ test "the line under each result says why it came about" {
   ] {
     screen = player.press(keys, wait: 1s)
     expect screen.lines()[21].trim().starts_with(headline) and screen.lines()[22].trim() == why
-    _ = player.press("", wait: 1s)
+    _ = player.press("", wait: 1s)  // The landing has only just happened, so its result stays.
     _ = player.press(" ")
   }
 }
