@@ -94,7 +94,7 @@ These hold for any keys at any times. Several depend on your *marks*: early, goo
 - **The report** has each attempt once: as a goal, or under what lost it. It blames a habit exactly when he saved a ball on the side that the habit sent him to. A shot earns a star exactly when it's blamed on a habit and didn't end where that habit says. A sideways stretch is put down to the lack of a fake, or else to a ragged run, or else to a stale fake.
 
 ## Where the proofs stop
-They begin where one key reaches `take_key` in src/view.stet, or one frame reaches `App.tick`, and they end at the game's state, the report's list, the bytes to be saved and the calls in src/main.stet that save them. They're about calls that return, so they don't rule out a panic. Bounds and overflow are checked at run time wherever the compiler can't rule them out. A panic, even in the drawing, would undo the key that led to it.
+They begin where one key reaches `take_key` in src/view.stet, or one frame reaches `App.tick`, and they end at the game's state, the report's list, the bytes to be saved and the calls in src/saving.stet that save them. They're about calls that return, so they don't rule out a panic. Bounds and overflow are checked at run time wherever the compiler can't rule them out. A panic, even in the drawing, would undo the key that led to it.
 
 What counts as the same cue is defined by `Situation.shows`. The keeper's list of cues is proved to agree with it, but that these are the cues in NOTES.md is only tested.
 
